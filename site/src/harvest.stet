@@ -1,0 +1,62 @@
+// What a plan's ladders bring in.
+import ./geometry { Point }
+import ./geometry_proofs { apart_shares_no_point }
+import ./ladder { Fruit }
+import ./plan { Picker, Plan }
+
+// The fruit that the pickers bring in, in the crop's order.
+pub fn picked(plan: Plan) -> List<Fruit> {
+  claim result == plan.orchard.crop.filter(fruit => is_over_tall_ladder(plan, fruit))
+  claim result.size <= plan.orchard.crop.size
+
+  plan.orchard.crop.filter(fruit => picker_of(plan, fruit) is not none)
+}
+
+pub spec fn is_over_tall_ladder(plan: Plan, fruit: Fruit) -> Bool {
+  any picker in 0..plan.ladders.size { can_pick(plan, picker, fruit) }
+}
+
+pub spec fn can_pick(plan: Plan, picker: Int, fruit: Fruit) -> Bool {
+  0 <= picker < plan.ladders.size
+    and plan.ladders[picker] is some(ladder)
+    and ladder.feet.contains(fruit.at)
+    and ladder.meters() >= fruit.kind.meters
+}
+
+pub fn picker_of(plan: Plan, fruit: Fruit) -> Picker? {
+  claim (result is not none) == is_over_tall_ladder(plan, fruit)
+  claim if result is some(picker) { can_pick(plan, picker, fruit) }
+
+  plan.ladders.find_where(ladder => ladder is some(standing) and standing.reaches(fruit))
+}
+
+pub fn basket(plan: Plan, picker: Picker) -> List<Fruit> {
+  plan.orchard.crop.filter(fruit => picker_of(plan, fruit) == picker)
+}
+
+// No two ladders cover the same point or share a foot, so no fruit can go in two baskets.
+pub proof fn pickers_never_meet(plan: Plan, first: Picker, second: Picker, point: Point) {
+  require first < second < plan.ladders.size
+  claim if plan.ladders[first] is some(one) and plan.ladders[second] is some(other) {
+    not (one.feet.contains(point) and other.feet.contains(point))
+      and not (one.feet.has_corner(point) and other.feet.has_corner(point))
+  }
+
+  if plan.ladders[first] is some(one) and plan.ladders[second] is some(other) {
+    apart_shares_no_point(one.feet, other.feet, point)
+  }
+}
+
+pub type Stars = Int where 0 <= it <= 3
+
+// The harvests that earn one, two and three stars: half of the best that's possible, four fifths of
+// it, and all of it.
+pub fn star_targets(best: Size) -> [Int; 3] { [best.ceil_div(2), (best * 4).ceil_div(5), best] }
+
+pub fn stars(count: Size, best: Size) -> Stars {
+  claim (result >= 1) == (count * 2 >= best)
+  claim (result >= 2) == (count * 5 >= best * 4)
+  claim (result == 3) == (count >= best)
+
+  star_targets(best).count(target => count >= target)
+}
