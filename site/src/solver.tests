@@ -1,0 +1,44 @@
+import random
+import ./geometry { Point }
+import ./ladder { Fruit, Kind }
+import ./samples { sample_plan, stand }
+
+// Tries every plan, with no ordering and no bound, and asks the harvest for each one's count.
+fn slow_best(plan: Plan, first_spot: Int) -> Int {
+  var best: Int = harvest.picked(plan).size
+  picker = plan.idle_picker() else return best
+  spots = plan.orchard.spots
+  for a in first_spot..spots.size {
+    for b in a + 1..spots.size {
+      for c in b + 1..spots.size {
+        var next = copy plan
+        next.stand(picker, spots[a], spots[b], spots[c]) catch _ { continue }
+        best = max(best, slow_best(next, a + 1))
+      }
+    }
+  }
+
+  best
+}
+
+test "the search finds as much as trying every plan does" {
+  var rng = random.new(each(0..40))
+  spots = List.filled_by(11, _ => Point(rng.below(11), rng.below(8)))
+  crop = List.filled_by(30, _ => Fruit {
+    at: Point(rng.below(11), rng.below(8)),
+    kind: Kind.all[rng.below(3)],
+  })
+
+  orchard = Orchard { ladder_count: rng.between(1, 3), spots, crop }
+  expect best_count(orchard) == slow_best(Plan(orchard), 0)
+}
+
+test "a standing ladder is left where it is, even if it's badly placed" {
+  var plan = sample_plan()
+  stand(edit plan, 1, "BCE")
+  finished = completed(plan)
+  expect finished.ladders[1] == plan.ladders[1]
+  expect harvest.picked(finished).size == 2
+}
+
+expect best_count(Orchard { ladder_count: 3 }) == 0
