@@ -1,0 +1,24 @@
+/* The board is as wide as it can be while it and the line of advice still fit the window. */
+.page {
+  --board-width: max(30rem, (100dvh - 9.5rem) * 14 / 11);
+  max-width: calc(var(--board-width) + 26rem);
+  margin-inline: auto;
+  padding: 0 1.5rem 0.5rem;
+  outline: none;
+}
+
+.top { display: flex; align-items: center; gap: 0.25rem; min-height: 4rem; }
+h1 { margin: 0 auto 0 0; font-size: 1.6rem; line-height: 1; }
+h1 em { color: var(--primary-text); font-weight: 400; }
+
+main {
+  display: grid;
+  grid-template: "field title" auto "field panel" 1fr / minmax(0, 1fr) 21rem;
+  gap: 1rem 2rem;
+}
+
+@media (max-width: 56rem) {
+  .page { max-width: 44rem; padding: 0 0.6rem 1.5rem; }
+  h1 { font-size: 1.15rem; }
+  main { grid-template: "title" "field" "panel" / minmax(0, 1fr); gap: 0.75rem; }
+}
