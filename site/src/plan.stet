@@ -7,7 +7,13 @@ import ./orchard { Orchard }
 // A picker is known by their position in a plan's ladders.
 pub type Picker = Size
 
-pub type Refusal = soft_ground | foot_taken(Picker) | in_a_line | too_wide | tangles(Picker)
+pub type Refusal =
+  | none_spare
+  | soft_ground
+  | foot_taken(Picker)
+  | in_a_line
+  | too_wide
+  | tangles(Picker)
 
 pub type Plan { pub readonly orchard: Orchard, pub readonly ladders: List<Ladder?> }
   claim @ladders.size == @orchard.ladder_count

@@ -1,0 +1,69 @@
+// A ladder goes up one foot at a time. The hand holds the feet that have been chosen so far, and
+// the plan doesn't change until the third is down.
+import ./geometry { Point, distance_squared }
+import ./ladder { highest_kind }
+import ./plan { Picker, Plan, Refusal }
+
+pub type Hand =
+  | empty
+  | selected(picker: Picker)
+  | one_foot(picker: Picker, first: Point)
+  | two_feet(picker: Picker, first: Point, second: Point)
+
+pub fn Hand.picker(self) -> Picker? {
+  match self {
+    :empty => none
+    :selected(picker) | :one_foot(picker, _) | :two_feet(picker, _, _) => picker
+  }
+}
+
+pub fn Hand.feet(self) -> List<Point> {
+  match self {
+    :empty | :selected(_) => []
+    :one_foot(_, first) => [first]
+    :two_feet(_, first, second) => [first, second]
+  }
+}
+
+// Returns the hand after the player chooses a spot. Choosing a foot that's in hand takes it back.
+pub fn Hand.choose(self, spot: Point, edit plan: Plan) -> Hand fails Refusal {
+  claim if fails or result != :empty { identical(plan, old plan) }
+
+  match self {
+    :empty | :selected(_) => begin(spot, plan)
+    :one_foot(_, first) if spot == first => :empty
+    :one_foot(picker, first) => {
+      check_clear(spot, picker, plan)
+      if highest_kind(distance_squared(first, spot)) is none { fail Refusal.too_wide }
+      :two_feet(picker, first, spot)
+    }
+    :two_feet(picker, first, second) if spot == first => :one_foot(picker, second)
+    :two_feet(picker, first, second) if spot == second => :one_foot(picker, first)
+    :two_feet(picker, first, second) => {
+      plan.stand(picker, first, second, spot)
+      :empty
+    }
+  }
+}
+
+// Lifts the foot that's on this spot, or else starts a spare ladder there.
+fn begin(spot: Point, plan: Plan) -> Hand fails Refusal {
+  if plan.picker_with_foot(spot) is some(owner) and plan.ladders[owner] is some(ladder) {
+    staying = ladder.feet.corners().filter(foot => foot != spot)
+    return :two_feet(owner, staying[0], staying[1])
+  }
+
+  picker = plan.idle_picker() else fail Refusal.none_spare
+  check_clear(spot, picker, plan)
+  :one_foot(picker, spot)
+}
+
+// The plan would refuse this foot in the end, but it's kinder to say so at once.
+fn check_clear(spot: Point, picker: Picker, plan: Plan) fails Refusal {
+  for neighbor, standing in plan.ladders {
+    if neighbor != picker and standing is some(ladder) {
+      if ladder.feet.has_corner(spot) { fail Refusal.foot_taken(neighbor) }
+      if ladder.feet.contains(spot) { fail Refusal.tangles(neighbor) }
+    }
+  }
+}
