@@ -1,0 +1,48 @@
+// Every orchard has a short key, which names it in the page's address and in what's saved.
+import time { Date }
+import ./season { Level }
+import ./wild
+
+pub type LevelNumber = Int where 1 <= it <= 12
+pub type Puzzle = numbered(LevelNumber) | daily(Date) | wild(u32)
+
+// Returns none for a key that names no orchard.
+pub fn Puzzle.from_key(key: Str) -> Puzzle? {
+  if key.strip_prefix("wild-") is some(seed) { return :wild(try u32.of(try seed.to_int())) }
+  if Date.parse(key) is some(date) { return :daily(date) }
+  :numbered(try LevelNumber.of(try key.to_int()))
+}
+
+pub fn Puzzle.key(self) -> Text {
+  match self {
+    :numbered(number) => "{number}"
+    :daily(date) => "{date}"
+    :wild(seed) => "wild-{seed}"
+  }
+}
+
+pub fn Puzzle.address(self) -> Href { "?orchard={@key()}" }
+
+pub fn Puzzle.caption(self) -> Text {
+  match self {
+    :numbered(number) => "Orchard {number} of {season.levels.size}"
+    :daily(date) => "{date}"
+    :wild(seed) => "Seed {seed}"
+  }
+}
+
+pub fn Puzzle.level(self) -> Level {
+  match self {
+    :numbered(number) => season.levels[number - 1]
+    :daily(date) => Level {
+      name: "Orchard of the Day",
+      note: "Everyone gets the same one, and a new one grows overnight.",
+      orchard: wild.grow(Int(date.year) * 10_000 + Int(date.month) * 100 + date.day),
+    }
+    :wild(seed) => Level {
+      name: "A Wild Orchard",
+      note: "Nobody planted this one. Send a friend its address, and compare baskets.",
+      orchard: wild.grow(seed),
+    }
+  }
+}

@@ -1,0 +1,16 @@
+expect season.levels.size == 12
+
+test "a key reads back as itself" {
+  key = each("1", "12", "2027-01-08", "wild-0", "wild-4294967295")
+  expect Puzzle.from_key(key)?.key() == key
+}
+
+test "a key that names no orchard is refused" {
+  expect Puzzle.from_key(each("", "0", "13", "-1", "wild-", "wild--4", "2027-02-30", "pear"))
+    is none
+}
+
+test "each day has its own orchard" {
+  today = Puzzle.from_key("2027-01-11")?.level()
+  expect today != Puzzle.from_key(each("2027-01-12", "2027-11-01", "2028-01-11"))?.level()
+}

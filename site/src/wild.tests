@@ -1,0 +1,13 @@
+import ./solver
+
+test "no two things in a wild orchard are on the same point" (seed: Int) {
+  orchard = grow(seed)
+  points = orchard.spots + orchard.molehills + orchard.crop.map(fruit => fruit.at)
+  expect Set.of(points).size == points.size
+}
+
+test "a wild orchard has every kind of fruit, and plenty that can be picked" {
+  orchard = grow(each(0..60))
+  expect Kind.all.all(kind => orchard.crop.any(fruit => fruit.kind == kind))
+  expect solver.best_count(orchard) >= 10
+}
