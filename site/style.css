@@ -13,6 +13,11 @@
   --gold: #e5a412;
 }
 
+/* A ladder has the color of the highest fruit that it reaches. */
+.reaches-apple { --reach: var(--apple); }
+.reaches-pear { --reach: var(--pear); }
+.reaches-plum { --reach: var(--plum); }
+
 @media (prefers-reduced-motion: reduce) {
   * { animation: none !important; transition: none !important; }
 }

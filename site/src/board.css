@@ -3,10 +3,36 @@
   width: 100%;
   border-radius: 18px;
   box-shadow: 0 10px 30px -12px #2b3d1490;
+  touch-action: none;
+  -webkit-tap-highlight-color: transparent;
   user-select: none;
   -webkit-user-select: none;
 }
 
+.over-spot { cursor: pointer; }
+
+.ladder { animation: appear 200ms; }
+.ladder.selected { filter: drop-shadow(0 0 12px white) brightness(1.08); }
+.ladder.lifted { opacity: 0.2; }
+.preview { opacity: 0.8; }
+
+.cord { fill: #fffdf240; stroke: #fffdf2; stroke-width: 6; stroke-linejoin: round; }
+.cord.refused { fill: #33291f30; stroke: #4a3b2c; stroke-dasharray: 14 12; }
+
+.spot { outline: none; transition: opacity 150ms; }
 .spot-shadow { fill: #2b3d1440; }
 .stone { fill: #f1ebdc; stroke: #8d8470; stroke-width: 3; }
 .spot text { fill: #4a4334; font: 700 28px var(--font-heading); text-anchor: middle; }
+.spot.taken .stone { fill: #edcb94; stroke: #7a5126; }
+.spot.aimed .stone { scale: 1.15; }
+.spot:focus-visible .stone { stroke: #14315c; stroke-width: 7; }
+.spot[aria-pressed="true"] .stone { fill: #7a5126; stroke: #fffdf2; stroke-width: 5; }
+.spot[aria-pressed="true"] text { fill: #fffdf2; }
+.spot.ruled-out:not(.taken) { opacity: 0.45; }
+.promise { fill: var(--reach); stroke: #fffdf2; stroke-width: 3; }
+
+.in-reach { fill: #fffdf2; stroke: #2b3d1440; stroke-width: 2; animation: appear 200ms; }
+.too-high circle { fill: #33291f; }
+.too-high path { fill: none; stroke: white; stroke-width: 4; stroke-linecap: round; }
+
+@keyframes appear { from { opacity: 0; } }

@@ -1,28 +1,123 @@
 // The orchard as the player sees it from above.
-import ./drawing { move_to, scatter, seed_of }
+import ./drawing { move_to, position_of, scatter, seed_of }
 import ./fruit_picture { FruitShape }
+import ./game
 import ./geometry { Point }
-import ./orchard { Orchard }
+import ./ladder { Fruit, Ladder }
+import ./ladder_picture { LadderPicture }
+import ./pointer
 import ./scenery { Scenery }
 
-pub view Board(orchard: Orchard) {
-  <svg class="board" viewBox={drawing.view_box} role="group" aria-label="The orchard">
-    <Scenery orchard={orchard}/>
-    for i, spot in orchard.spots key i { <Spot at={spot} letter={orchard.letter_of(spot)}/> }
-    for i, fruit in orchard.crop key i {
-      <g class="fruit" transform={move_to(fruit.at)}><FruitShape kind={fruit.kind}/></g>
-    }
+live held_feet = game.hand.feet()
+
+// The ladders as they would be if the foot in hand were put down where the pointer is.
+live previewed_ladders = with_preview(game.plan.ladders)
+
+fn with_preview(take ladders: List<Ladder?>) -> List<Ladder> {
+  if not @held_feet.is_empty() and game.hand.picker() is some(picker) {
+    ladders[picker] = if pointer.outlook is :stands(ladder) { ladder } else { none }
+  }
+
+  ladders.filter_map(ladder => ladder)
+}
+
+pub view Board() {
+  live orchard = game.plan.orchard
+
+  <svg
+    class="board"
+    class.over-spot={pointer.target is not none}
+    viewBox={drawing.view_box}
+    role="group"
+    aria-label="The orchard"
+    on.pointerdown={pointer.down(event)}
+    on.pointermove={pointer.move(event)}
+    on.pointerup={pointer.up(event)}
+    on.pointercancel={pointer.cancel()}
+    on.pointerleave={pointer.leave()}
+  >
+    <Scenery orchard={@orchard}/>
+    <Ladders/>
+    if not @held_feet.is_empty() { <Stretch/> }
+    for i, spot in @orchard.spots key i { <Spot at={spot} letter={@orchard.letter_of(spot)}/> }
+    for i, fruit in @orchard.crop key i { <HangingFruit fruit={fruit}/> }
   </svg>
 }
 
+view Ladders() {
+  for picker, standing in game.plan.ladders key picker {
+    ladder = standing else continue
+    <g
+      class="ladder"
+      class.selected={game.hand == :selected(picker)}
+      class.lifted={game.hand.picker() == picker and not @held_feet.is_empty()}
+    >
+      <LadderPicture ladder={ladder}/>
+    </g>
+  }
+}
+
+// A cord runs from the feet in hand to the pointer, and turns into a ladder where one can stand.
+view Stretch() {
+  live loose_end = if pointer.target is some(spot) { position_of(spot) } else { pointer.position }
+  live corners = @held_feet.map(position_of) + [@loose_end].filter_map(end => end)
+
+  if pointer.outlook is :stands(ladder) {
+    <g class="preview"><LadderPicture ladder={ladder}/></g>
+  } else {
+    <polygon
+      class="cord"
+      class.refused={pointer.outlook is :refused(_)}
+      points={@corners.map(corner => corner.pair()).join(" ")}
+    />
+  }
+}
+
 view Spot(at: Point, letter: Str) {
-  <g class="spot" transform={move_to(at)} role="button" tabindex="0" aria-label="Spot {letter}">
+  live outlook = game.hand.foresee(at, game.plan)
+
+  <g
+    class="spot"
+    class.taken={game.plan.picker_with_foot(at) is not none}
+    class.aimed={pointer.target == at}
+    class.ruled-out={not @held_feet.is_empty() and @outlook is :refused(_)}
+    transform={move_to(at)}
+    role="button"
+    tabindex="0"
+    aria-label="Spot {letter}"
+    aria-description="{at.x} across, {at.y} down"
+    aria-pressed={@held_feet.has(at)}
+    on.focus={pointer.aim_at(at)}
+    on.blur={pointer.leave()}
+    on.keydown.enter={game.choose(at)}
+    on.keydown.space.prevent={game.choose(at)}
+  >
     <circle class="spot-shadow" cx="3" cy="6" r="28"/>
+    if @outlook is :stands(ladder) { <circle class="promise reaches-{ladder.top.name}" r="37"/> }
     <path
       class="stone"
       transform="rotate({scatter(seed_of(at), 360)})"
       d="M-27-6Q-22-26-2-27 21-28 27-7 30 14 12 25-8 31-21 18-29 8-27-6Z"
     />
     <text y="10">{letter}</text>
+  </g>
+}
+
+view HangingFruit(fruit: Fruit) {
+  live ladder_below = @previewed_ladders.first_where(ladder => ladder.feet.contains(fruit.at))
+
+  <g
+    class="fruit"
+    transform={move_to(fruit.at)}
+    role="img"
+    aria-label="{fruit.kind.name}, {fruit.at.x} across, {fruit.at.y} down"
+  >
+    if @ladder_below?.reaches(fruit) == true { <circle class="in-reach" r="34"/> }
+    <FruitShape kind={fruit.kind}/>
+    if @ladder_below?.reaches(fruit) == false {
+      <g class="too-high" transform="translate(22 17)">
+        <circle r="16"/><path d="M0 8V-8M-7-1 0-8 7-1"/>
+      </g>
+    }
   </g>
 }

@@ -24,3 +24,26 @@ pub fn scatter(seed: Int, limit: Int) -> Int {
 }
 
 pub fn seed_of(point: Point) -> Int { point.y * 17 + point.x + 1 }
+
+pub fn Position.length(self) -> F64 { (@x * @x + @y * @y).sqrt() }
+
+pub fn Position.toward(self, other: Position, share: F64) -> Position {
+  self + (other - self) * share
+}
+
+pub fn Position.is_in(self, triangle: Triangle) -> Bool {
+  corners = triangle.corners().map(corner => position_of(corner) - self)
+  [(0, 1), (1, 2), (2, 0)].all(
+    ((i, j)) => corners[i].x * corners[j].y >= corners[i].y * corners[j].x
+  )
+}
+
+// Finds a pixel in the picture, which is shown `shown_width` pixels wide.
+pub fn from_pixels(x: F64, y: F64, shown_width: F64) -> Position {
+  scale = F64(width) / shown_width
+  Position { x: x * scale - F64(pace), y: y * scale - F64(pace) }
+}
+
+pub fn outline(triangle: Triangle) -> Text {
+  triangle.corners().map(corner => position_of(corner).pair()).join(" ")
+}

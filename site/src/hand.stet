@@ -1,7 +1,7 @@
 // A ladder goes up one foot at a time. The hand holds the feet that have been chosen so far, and
 // the plan doesn't change until the third is down.
 import ./geometry { Point, distance_squared }
-import ./ladder { highest_kind }
+import ./ladder { Ladder, highest_kind }
 import ./plan { Picker, Plan, Refusal }
 
 pub type Hand =
@@ -66,4 +66,18 @@ fn check_clear(spot: Point, picker: Picker, plan: Plan) fails Refusal {
       if ladder.feet.contains(spot) { fail Refusal.tangles(neighbor) }
     }
   }
+}
+
+// What choosing a spot would do.
+pub type Outlook = unfinished | stands(Ladder) | refused(Refusal)
+
+// This makes the choice on a copy of the plan, so a preview can't differ from the real thing.
+pub fn Hand.foresee(self, spot: Point, plan: Plan) -> Outlook {
+  var trial = copy plan
+  next = @choose(spot, edit trial) catch refusal { return :refused(refusal) }
+  if next == :empty and self is :two_feet(picker, _, _) and trial.ladders[picker] is some(ladder) {
+    return :stands(ladder)
+  }
+
+  :unfinished
 }

@@ -1,0 +1,58 @@
+// The orchard that's open, and the ladders in it.
+import router
+import ./geometry { Point }
+import ./hand { Hand }
+import ./plan { Picker, Plan, Refusal }
+import ./puzzle { Puzzle }
+
+live addressed = Puzzle.from_key(router.query("orchard") else "")
+
+pub var puzzle = @addressed else Puzzle.numbered(1)
+pub live level = @puzzle.level()
+
+pub var plan = Plan(@level.orchard)
+pub var hand = Hand.empty
+pub var refusal: Refusal? = none
+
+task follow_address {
+  restart on @addressed
+
+  @puzzle = @addressed else Puzzle.numbered(1)
+  @plan = Plan(@level.orchard)
+  let_go()
+  if @addressed is none { router.replace(@puzzle.address()) }
+}
+
+pub fn choose(spot: Point) {
+  var next = copy @plan
+  @hand = @hand.choose(spot, edit next) catch reason { return refuse(reason) }
+  @refusal = none
+  change_plan(next)
+}
+
+pub fn refuse(reason: Refusal) { @refusal = reason }
+
+pub fn select(picker: Picker) {
+  let_go()
+  @hand = :selected(picker)
+}
+
+pub fn let_go() {
+  @hand = :empty
+  @refusal = none
+}
+
+// A foot that was dragged somewhere it can't go springs back, and the reason stays on show.
+pub fn spring_back() { @hand = :empty }
+
+pub fn take_down(picker: Picker) {
+  var next = copy @plan
+  next.take_down(picker)
+  let_go()
+  change_plan(next)
+}
+
+fn change_plan(next: Plan) {
+  if next == @plan { return }
+  @plan = next
+}

@@ -1,0 +1,11 @@
+.footprint {
+  fill: color-mix(in srgb, var(--reach) 30%, #fffdf2);
+  fill-opacity: 0.62;
+  stroke: var(--reach);
+  stroke-width: 6;
+  stroke-linejoin: round;
+}
+
+.timber { fill: none; stroke: #dcab66; stroke-width: 7; stroke-linecap: round; stroke-linejoin: round; }
+.timber.edge { stroke: #7a5126; stroke-width: 12; }
+.timber.shadow { stroke: #2b3d1430; stroke-width: 12; }

@@ -1,0 +1,12 @@
+// Steps and questions that the page tests share.
+import test_tabs { BrowserTab, css }
+
+// Chooses each of these spots with the keyboard. Spaces only make the ladders easier to read.
+pub fn choose(tab: BrowserTab, letters: Str) {
+  for letter in letters.replace(" ", "").chars { tab.press_in("Spot {letter}", "enter") }
+}
+
+// The corners of the one ladder that's drawn.
+pub fn drawn_feet(tab: BrowserTab) -> Text? { tab.attribute(css(".ladder .footprint"), "points") }
+
+pub fn held_spots(tab: BrowserTab) -> List<Text> { tab.texts(css(".spot[aria-pressed=true]")) }

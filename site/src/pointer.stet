@@ -1,0 +1,86 @@
+// Turns presses, drags and taps on the board into choices of spots.
+import ./drawing { Position, position_of }
+import ./game
+import ./geometry { Point }
+import ./hand { Outlook }
+
+// A press this near to a spot is meant for it. No two spots are within twice this of each other.
+const snap_distance = 75.0
+
+// `grabbed` is the spot that was chosen as the press began, if any.
+data Press { pointer_id: Int, grabbed: Point? = none, lifted_foot: Bool = false }
+
+var press: Press? = none
+pub var position: Position? = none
+
+pub live target = if @position is some(here) { spot_near(here) } else { none }
+
+pub live outlook = if @target is some(spot) {
+  game.hand.foresee(spot, game.plan)
+} else {
+  Outlook.unfinished
+}
+
+fn spot_near(here: Position) -> Point? {
+  game.plan.orchard.spots.first_where(spot => (position_of(spot) - here).length() <= snap_distance)
+}
+
+pub fn aim_at(spot: Point) { @position = position_of(spot) }
+
+pub fn move(event: PointerEvent) {
+  if @press is some(press) and press.pointer_id != event.id { return }
+  @position = drawing.from_pixels(event.x, event.y, event.width)
+}
+
+// With feet in hand, nothing is chosen until the release, so a finger can slide about to preview.
+pub fn down(event: PointerEvent) {
+  if event.button != 0 or @press is not none { return }
+  move(event)
+  if game.hand.feet().is_empty() and @target is some(spot) {
+    game.choose(spot)
+    @press = Press { pointer_id: event.id, grabbed: spot, lifted_foot: game.hand.feet().size == 2 }
+  } else {
+    @press = Press { pointer_id: event.id }
+  }
+}
+
+pub fn up(event: PointerEvent) {
+  ended = @press else return
+  if ended.pointer_id != event.id { return }
+  move(event)
+  @press = none
+  if ended.grabbed is none or @target != ended.grabbed { release(ended) }
+  if event.touch { @position = none }
+}
+
+fn release(ended: Press) {
+  if game.hand.feet().is_empty() {
+    // If a spot was grabbed, then that was refused, or the player has let go since.
+    if ended.grabbed is none { tap_ground() }
+    return
+  }
+
+  if @target is some(spot) { game.choose(spot) } else { game.refuse(:soft_ground) }
+  if ended.lifted_foot { game.spring_back() }
+}
+
+fn tap_ground() {
+  here = @position else return
+  owner =
+    game.plan.ladders.find_where(ladder => ladder is some(standing) and here.is_in(standing.feet))
+  match owner {
+    some(picker) => game.select(picker)
+    none if game.hand == :empty => game.refuse(:soft_ground)
+    none => game.let_go()
+  }
+}
+
+pub fn cancel() {
+  if @press?.grabbed is not none { game.let_go() }
+  @press = none
+  @position = none
+}
+
+pub fn leave() {
+  if @press is none { @position = none }
+}
