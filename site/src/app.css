@@ -17,8 +17,15 @@ main {
   gap: 1rem 2rem;
 }
 
+.play-area { grid-area: field; }
+.title { grid-area: title; }
+.title p { margin: 0; color: var(--muted-foreground); line-height: 1.35; }
+.title .caption { color: var(--primary-text); font-size: 0.8rem; font-weight: 600; }
+h2 { margin: 0 0 0.2rem; font-size: 1.9rem; line-height: 1.15; }
+
 @media (max-width: 56rem) {
   .page { max-width: 44rem; padding: 0 0.6rem 1.5rem; }
   h1 { font-size: 1.15rem; }
+  h2 { font-size: 1.4rem; }
   main { grid-template: "title" "field" "panel" / minmax(0, 1fr); gap: 0.75rem; }
 }

@@ -1,5 +1,6 @@
 // The orchard that's open, and the ladders in it.
 import router
+import extra/undo
 import ./geometry { Point }
 import ./hand { Hand }
 import ./plan { Picker, Plan, Refusal }
@@ -13,12 +14,14 @@ pub live level = @puzzle.level()
 pub var plan = Plan(@level.orchard)
 pub var hand = Hand.empty
 pub var refusal: Refusal? = none
+pub var history = undo.History<Plan>.new(max_steps: 200)
 
 task follow_address {
   restart on @addressed
 
   @puzzle = @addressed else Puzzle.numbered(1)
   @plan = Plan(@level.orchard)
+  @history.clear()
   let_go()
   if @addressed is none { router.replace(@puzzle.address()) }
 }
@@ -52,7 +55,23 @@ pub fn take_down(picker: Picker) {
   change_plan(next)
 }
 
+pub fn clear() {
+  let_go()
+  change_plan(Plan(@level.orchard))
+}
+
+pub fn undo_change() {
+  let_go()
+  @history.undo(edit @plan)
+}
+
+pub fn redo_change() {
+  let_go()
+  @history.redo(edit @plan)
+}
+
 fn change_plan(next: Plan) {
   if next == @plan { return }
+  @history.record(@plan)
   @plan = next
 }

@@ -10,3 +10,7 @@ pub fn choose(tab: BrowserTab, letters: Str) {
 pub fn drawn_feet(tab: BrowserTab) -> Text? { tab.attribute(css(".ladder .footprint"), "points") }
 
 pub fn held_spots(tab: BrowserTab) -> List<Text> { tab.texts(css(".spot[aria-pressed=true]")) }
+
+pub fn advice(tab: BrowserTab) -> Text { tab.texts(css(".advice p")).join("") }
+
+pub fn crew_counts(tab: BrowserTab) -> List<Text> { tab.texts(css(".crew .count b")) }

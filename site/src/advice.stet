@@ -1,0 +1,31 @@
+// The line under the board, which says what to do next or what went wrong.
+import ./game
+import ./plan { Refusal }
+import ./pointer
+import ./wording
+
+// What's under the pointer now matters more than the last mistake.
+fn shown_refusal() -> Refusal? {
+  match pointer.outlook {
+    :stands(_) => none
+    :refused(reason) if not game.hand.feet().is_empty() => reason
+    else => game.refusal
+  }
+}
+
+fn sentence() -> Text {
+  if shown_refusal() is some(reason) { return wording.refusal(reason) }
+  if pointer.outlook is :stands(ladder) { return wording.stance(ladder, game.plan.orchard) }
+  wording.next_step(game.hand, game.plan)
+}
+
+pub view Advice() {
+  <div class="advice" class.refused={shown_refusal() is not none}>
+    <p role="status">{sentence()}</p>
+    if game.hand is :selected(picker) {
+      <button class="small" on.click={game.take_down(picker)}>"Take it down"</button>
+    } else if game.hand != :empty {
+      <button class="small" on.click={game.let_go()}>"Cancel"</button>
+    }
+  </div>
+}

@@ -1,0 +1,27 @@
+import test_tabs { open_tab }
+import ./playing { advice, choose, crew_counts, held_spots }
+
+with test_tabs
+
+test "each mistake is explained" {
+  (orchard, letters, explanation) = each(
+    (1, "ADE B", "Every ladder is up. Move one of their feet, or take one down."),
+    (4, "ADH GIJ BG", "Rowan's ladder has that stone, and ladders can't share one."),
+    (4, "ABC", "Three feet in a line would topple over."),
+    (4, "CD", "Too wide. A ladder's feet can be 10 paces apart at most."),
+    (4, "ADH GIJ EFK", "That would tangle with Rowan's ladder. They can't even touch."),
+  )
+  tab = open_tab("/?orchard={orchard}")
+  choose(tab, letters)
+  expect advice(tab) == explanation
+}
+
+test "a stance is described before it's chosen, and Cancel puts a lifted foot back" {
+  tab = open_tab("/?orchard=3")
+  choose(tab, "ADG D")
+  expect advice(tab) == "6.4 paces wide, 3 m tall: 7 in reach."
+  tab.focus("Spot I")
+  expect advice(tab) == "9 paces wide, 2 m tall: 1 in reach, 6 too high."
+  tab.click("Cancel")
+  expect held_spots(tab).is_empty() and crew_counts(tab) == ["7"]
+}

@@ -1,0 +1,30 @@
+aside { grid-area: panel; display: flex; flex-direction: column; gap: 0.6rem; }
+ul { margin: 0; padding: 0; list-style: none; outline: none; }
+small { display: block; color: var(--muted-foreground); }
+
+.tools { display: flex; justify-content: space-between; }
+
+.crew li {
+  display: flex;
+  align-items: center;
+  gap: 0.6rem;
+  margin: 0;
+  padding: 0.3rem 0;
+  border-top: 1px solid var(--panel);
+  line-height: 1.2;
+}
+
+.crew div { flex: 1; }
+.crew .idle > :global(svg) { opacity: 0.55; }
+.count { color: var(--muted-foreground); white-space: nowrap; }
+.count b { color: var(--foreground); font: 700 1.25rem var(--font-heading); }
+
+section { padding-top: 0.7rem; border-top: 1px solid var(--panel); }
+h3 { margin: 0; font-size: 1rem; font-style: italic; font-weight: 400; }
+
+.heights { display: grid; grid-template-columns: repeat(3, 1fr); align-items: end; }
+.heights li { display: grid; justify-items: center; margin: 0; line-height: 1.3; }
+.heights strong::first-letter { text-transform: uppercase; }
+
+.side-view { width: 6rem; fill: none; stroke: #a5763c; stroke-width: 2; stroke-linejoin: round; }
+.ground { stroke: var(--reach); stroke-width: 5; stroke-linecap: round; }

@@ -1,0 +1,93 @@
+// Beside the board: the pickers, the buttons and a key to the heights.
+import icons { Icon }
+import ./crew { PickerIcon }
+import ./fruit_picture { FruitIcon }
+import ./game
+import ./harvest
+import ./ladder { Kind, Ladder }
+import ./plan { Picker }
+import ./wording
+
+pub view Panel() {
+  <aside>
+    <Tools/>
+    <ul class="crew" aria-label="Pickers" tabindex="-1">
+      for picker, ladder in game.plan.ladders key picker {
+        <CrewRow picker={picker} standing={ladder}/>
+      }
+    </ul>
+    <HeightKey/>
+  </aside>
+}
+
+view Tools() {
+  <div class="tools">
+    <button
+      class="ghost small"
+      disabled={not game.history.can_undo()}
+      on.click={game.undo_change()}
+    >
+      <Icon name={icons.undo_2}/>"Undo"
+    </button>
+    <button
+      class="ghost small"
+      disabled={not game.history.can_redo()}
+      on.click={game.redo_change()}
+    >
+      <Icon name={icons.redo_2}/>"Redo"
+    </button>
+    <button class="ghost small" disabled={game.plan.standing_count() == 0} on.click={game.clear()}>
+      <Icon name={icons.eraser}/>"Clear"
+    </button>
+  </div>
+}
+
+view CrewRow(picker: Picker, standing: Ladder?) {
+  <li class.idle={standing is none}>
+    <PickerIcon picker={picker}/>
+    <div>
+      <strong>{crew.name(picker)}</strong>
+      <small>{standing.map(wording.size) else "Waiting with a ladder"}</small>
+    </div>
+    if standing is not none {
+      <span class="count"><b>"{harvest.basket(game.plan, picker).size}"</b>" fruit"</span>
+      <button
+        class="ghost icon small"
+        aria-label="Take down {crew.name(picker)}'s ladder"
+        on.click={game.take_down(picker)}
+      >
+        <Icon name={icons.x}/>
+      </button>
+    }
+  </li>
+}
+
+view HeightKey() {
+  <section>
+    <h3>"The wider the stance, the lower the ladder"</h3>
+    <ul class="heights">
+      for kind in Kind.all {
+        <li>
+          <SideView kind={kind}/>
+          <strong>"{kind.plural}, {kind.meters} m"</strong>
+          <small>"up to {kind.spread} paces"</small>
+        </li>
+      }
+    </ul>
+  </section>
+}
+
+// The widest ladder that reaches this kind of fruit, seen from the side.
+view SideView(kind: Kind) {
+  half = kind.spread * 4
+  top = kind.meters * 12
+
+  <FruitIcon kind={kind}/>
+  <svg class="side-view reaches-{kind.name}" viewBox="-48 -2 96 {top + 6}" aria-hidden="true">
+    <path d="M{-half} {top} 0 0 {half} {top}M0 0 {half / 4} {top}"/>
+    for rung in 2..=4 {
+      <path d="M{-half * rung / 5} {top * rung / 5}H{half * rung / 20}"/>
+    }
+    <path class="ground" d="M{-half} {top}H{half}"/>
+  </svg>
+}
