@@ -13,6 +13,8 @@
   --gold: #e5a412;
 }
 
+h2, h3 { font-family: var(--font-heading); }
+
 /* A ladder has the color of the highest fruit that it reaches. */
 .reaches-apple { --reach: var(--apple); }
 .reaches-pear { --reach: var(--pear); }

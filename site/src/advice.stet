@@ -1,5 +1,6 @@
 // The line under the board, which says what to do next or what went wrong.
 import ./game
+import ./picking
 import ./plan { Refusal }
 import ./pointer
 import ./wording
@@ -14,6 +15,14 @@ fn shown_refusal() -> Refusal? {
 }
 
 fn sentence() -> Text {
+  match picking.phase {
+    :planning => guidance()
+    :picking => "Up they go…"
+    :finished => wording.verdict(picking.gathered.size, game.best_possible)
+  }
+}
+
+fn guidance() -> Text {
   if shown_refusal() is some(reason) { return wording.refusal(reason) }
   if pointer.outlook is :stands(ladder) { return wording.stance(ladder, game.plan.orchard) }
   wording.next_step(game.hand, game.plan)
@@ -22,7 +31,9 @@ fn sentence() -> Text {
 pub view Advice() {
   <div class="advice" class.refused={shown_refusal() is not none}>
     <p role="status">{sentence()}</p>
-    if game.hand is :selected(picker) {
+    if picking.phase == :picking {
+      <button class="small" on.click={picking.skip_to_end()}>"Skip"</button>
+    } else if game.hand is :selected(picker) {
       <button class="small" on.click={game.take_down(picker)}>"Take it down"</button>
     } else if game.hand != :empty {
       <button class="small" on.click={game.let_go()}>"Cancel"</button>

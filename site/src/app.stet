@@ -17,7 +17,7 @@ view Page() {
         <h2>{game.level.name}</h2>
         <p>{game.level.note}</p>
       </div>
-      <div class="play-area"><Board/><Advice/></div>
+      <div class="play-area"><Board key={game.puzzle.key()}/><Advice/></div>
       <Panel/>
     </main>
   </div>

@@ -31,8 +31,4 @@
 .spot.ruled-out:not(.taken) { opacity: 0.45; }
 .promise { fill: var(--reach); stroke: #fffdf2; stroke-width: 3; }
 
-.in-reach { fill: #fffdf2; stroke: #2b3d1440; stroke-width: 2; animation: appear 200ms; }
-.too-high circle { fill: #33291f; }
-.too-high path { fill: none; stroke: white; stroke-width: 4; stroke-linecap: round; }
-
 @keyframes appear { from { opacity: 0; } }

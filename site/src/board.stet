@@ -1,25 +1,13 @@
 // The orchard as the player sees it from above.
+import ./crop_picture { Blossom, HangingFruit, Pickers }
 import ./drawing { move_to, position_of, scatter, seed_of }
-import ./fruit_picture { FruitShape }
 import ./game
 import ./geometry { Point }
-import ./ladder { Fruit, Ladder }
 import ./ladder_picture { LadderPicture }
 import ./pointer
 import ./scenery { Scenery }
 
 live held_feet = game.hand.feet()
-
-// The ladders as they would be if the foot in hand were put down where the pointer is.
-live previewed_ladders = with_preview(game.plan.ladders)
-
-fn with_preview(take ladders: List<Ladder?>) -> List<Ladder> {
-  if not @held_feet.is_empty() and game.hand.picker() is some(picker) {
-    ladders[picker] = if pointer.outlook is :stands(ladder) { ladder } else { none }
-  }
-
-  ladders.filter_map(ladder => ladder)
-}
 
 pub view Board() {
   live orchard = game.plan.orchard
@@ -40,7 +28,9 @@ pub view Board() {
     <Ladders/>
     if not @held_feet.is_empty() { <Stretch/> }
     for i, spot in @orchard.spots key i { <Spot at={spot} letter={@orchard.letter_of(spot)}/> }
+    <Pickers/>
     for i, fruit in @orchard.crop key i { <HangingFruit fruit={fruit}/> }
+    if game.is_perfect { <Blossom/> }
   </svg>
 }
 
@@ -100,24 +90,5 @@ view Spot(at: Point, letter: Str) {
       d="M-27-6Q-22-26-2-27 21-28 27-7 30 14 12 25-8 31-21 18-29 8-27-6Z"
     />
     <text y="10">{letter}</text>
-  </g>
-}
-
-view HangingFruit(fruit: Fruit) {
-  live ladder_below = @previewed_ladders.first_where(ladder => ladder.feet.contains(fruit.at))
-
-  <g
-    class="fruit"
-    transform={move_to(fruit.at)}
-    role="img"
-    aria-label="{fruit.kind.name}, {fruit.at.x} across, {fruit.at.y} down"
-  >
-    if @ladder_below?.reaches(fruit) == true { <circle class="in-reach" r="34"/> }
-    <FruitShape kind={fruit.kind}/>
-    if @ladder_below?.reaches(fruit) == false {
-      <g class="too-high" transform="translate(22 17)">
-        <circle r="16"/><path d="M0 8V-8M-7-1 0-8 7-1"/>
-      </g>
-    }
   </g>
 }

@@ -3,18 +3,24 @@ import router
 import extra/undo
 import ./geometry { Point }
 import ./hand { Hand }
+import ./picking
 import ./plan { Picker, Plan, Refusal }
-import ./puzzle { Puzzle }
+import ./puzzle { LevelNumber, Puzzle }
+import ./solver
 
 live addressed = Puzzle.from_key(router.query("orchard") else "")
 
 pub var puzzle = @addressed else Puzzle.numbered(1)
 pub live level = @puzzle.level()
+pub live best_possible = solver.best_count(@level.orchard)
 
 pub var plan = Plan(@level.orchard)
 pub var hand = Hand.empty
 pub var refusal: Refusal? = none
 pub var history = undo.History<Plan>.new(max_steps: 200)
+
+pub live can_harvest = picking.phase == :planning and @plan.standing_count() > 0
+pub live is_perfect = picking.phase == :finished and picking.gathered.size >= @best_possible
 
 task follow_address {
   restart on @addressed
@@ -26,7 +32,27 @@ task follow_address {
   if @addressed is none { router.replace(@puzzle.address()) }
 }
 
+// After the season's last orchard, there's always another wild one.
+pub fn open_next() {
+  if @puzzle is :numbered(number) and LevelNumber.of(number + 1) is some(next) {
+    router.push(Puzzle.numbered(next).address())
+  } else {
+    open_wild()
+  }
+}
+
+pub fn open_wild() {
+  router.push(Puzzle.wild(u32(Random.below(1_000_000))).address())
+}
+
+pub fn send_pickers() {
+  if not @can_harvest { return }
+  let_go()
+  picking.start(@plan)
+}
+
 pub fn choose(spot: Point) {
+  picking.reset()
   var next = copy @plan
   @hand = @hand.choose(spot, edit next) catch reason { return refuse(reason) }
   @refusal = none
@@ -40,7 +66,9 @@ pub fn select(picker: Picker) {
   @hand = :selected(picker)
 }
 
+// Drops whatever is going on, be it a half-made ladder or a harvest.
 pub fn let_go() {
+  picking.reset()
   @hand = :empty
   @refusal = none
 }

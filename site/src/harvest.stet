@@ -34,6 +34,18 @@ pub fn basket(plan: Plan, picker: Picker) -> List<Fruit> {
   plan.orchard.crop.filter(fruit => picker_of(plan, fruit) == picker)
 }
 
+// The pickers take turns, so that all their baskets fill together.
+pub fn picking_order(plan: Plan) -> List<Fruit> {
+  claim is_permutation(result, picked(plan))
+
+  picked(plan).sorted_by(fruit => turn_of(plan, fruit))
+}
+
+fn turn_of(plan: Plan, fruit: Fruit) -> Int {
+  picker = picker_of(plan, fruit) else panic("only picked fruit has a turn")
+  basket(plan, picker).find(fruit) else panic("picked fruit is in its picker's basket")
+}
+
 // No two ladders cover the same point or share a foot, so no fruit can go in two baskets.
 pub proof fn pickers_never_meet(plan: Plan, first: Picker, second: Picker, point: Point) {
   require first < second < plan.ladders.size

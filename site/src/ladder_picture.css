@@ -1,6 +1,6 @@
 .footprint {
-  fill: color-mix(in srgb, var(--reach) 30%, #fffdf2);
-  fill-opacity: 0.62;
+  fill: color-mix(in srgb, var(--reach) 36%, #fff6dc);
+  fill-opacity: 0.7;
   stroke: var(--reach);
   stroke-width: 6;
   stroke-linejoin: round;

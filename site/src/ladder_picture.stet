@@ -13,9 +13,21 @@ pub fn Frame.new(feet: Triangle) -> Frame {
   Frame { left: position_of(left), right: position_of(right), pole: position_of(pole) }
 }
 
-pub fn Frame.top(self) -> Position { (@left + @right + @pole) / 3.0 }
+fn Frame.top(self) -> Position { (@left + @right + @pole) / 3.0 }
 
-pub fn Frame.bottom(self) -> Position { @left.toward(@right, 0.5) }
+fn Frame.bottom(self) -> Position { @left.toward(@right, 0.5) }
+
+pub fn Frame.bottom_rung(self) -> Position { @bottom().toward(@top(), 0.1) }
+
+pub fn Frame.top_rung(self) -> Position { @top() - @forward() * 25.0 }
+
+// The basket hangs on the pole, in front of the picker.
+pub fn Frame.hook(self) -> Position { @top() + @forward() * 62.0 }
+
+fn Frame.forward(self) -> Position { (@pole - @top()) / (@pole - @top()).length() }
+
+// The way that the picker faces, in radians clockwise from the top of the picture.
+pub fn Frame.heading(self) -> F64 { @forward().x.atan2(-@forward().y) }
 
 // A point on the curved rail that rises from this foot, `share` of the way up.
 fn Frame.on_rail(self, foot: Position, share: F64) -> Position {

@@ -20,7 +20,7 @@ small { display: block; color: var(--muted-foreground); }
 .count b { color: var(--foreground); font: 700 1.25rem var(--font-heading); }
 
 section { padding-top: 0.7rem; border-top: 1px solid var(--panel); }
-h3 { margin: 0; font-size: 1rem; font-style: italic; font-weight: 400; }
+h3 { margin: 0 0 0.4rem; font-size: 1.1rem; font-style: italic; font-weight: 400; }
 
 .heights { display: grid; grid-template-columns: repeat(3, 1fr); align-items: end; }
 .heights li { display: grid; justify-items: center; margin: 0; line-height: 1.3; }

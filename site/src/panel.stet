@@ -6,10 +6,12 @@ import ./game
 import ./harvest
 import ./ladder { Kind, Ladder }
 import ./plan { Picker }
+import ./scorecard { Scorecard }
 import ./wording
 
 pub view Panel() {
   <aside>
+    <Scorecard/>
     <Tools/>
     <ul class="crew" aria-label="Pickers" tabindex="-1">
       for picker, ladder in game.plan.ladders key picker {

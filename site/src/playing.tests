@@ -14,3 +14,10 @@ pub fn held_spots(tab: BrowserTab) -> List<Text> { tab.texts(css(".spot[aria-pre
 pub fn advice(tab: BrowserTab) -> Text { tab.texts(css(".advice p")).join("") }
 
 pub fn crew_counts(tab: BrowserTab) -> List<Text> { tab.texts(css(".crew .count b")) }
+
+pub fn tally(tab: BrowserTab) -> List<Text> { tab.texts(css(".tally > span")) }
+
+pub fn harvest_now(tab: BrowserTab) {
+  tab.click("Send up the pickers")
+  tab.click("Skip")
+}

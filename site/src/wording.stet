@@ -1,6 +1,7 @@
 // The sentences that tell the player what's going on.
 import ./crew
 import ./hand { Hand }
+import ./harvest
 import ./ladder { Kind, Ladder }
 import ./orchard { Orchard }
 import ./plan { Plan, Refusal }
@@ -50,5 +51,15 @@ pub fn next_step(hand: Hand, plan: Plan) -> Text {
         "Choose three lettered stones to stand {crew.name(picker)}'s ladder under the fruit."
       none => "Every ladder is up. Drag a foot to move it, or send up the pickers."
     }
+  }
+}
+
+pub fn verdict(count: Size, best: Size) -> Text {
+  more = "These ladders could pick {best - count} more."
+  match harvest.stars(count, best) {
+    0 => "Thin pickings, and no star yet. {more}"
+    1 => "A fair harvest, and one star. {more}"
+    2 => "A fine harvest, and two stars. {more}"
+    else => "A perfect harvest, and three stars! No way of standing the ladders picks more."
   }
 }

@@ -1,0 +1,62 @@
+// The count of the harvest, the stars that it earns, and the button that starts it.
+import icons { Icon }
+import ./game
+import ./harvest
+import ./picking
+
+live crop_size = game.plan.orchard.crop.size
+live count = picking.gathered.size
+
+// This rounds down, so that only the whole crop is 100%.
+fn percent_of_crop(fruit_count: Int) -> Int { fruit_count * 100 / @crop_size }
+
+pub view Scorecard() {
+  <div class="scorecard" tabindex="-1">
+    <p class="tally">
+      if picking.phase == :planning {
+        <span><b>"{@crop_size}"</b>" fruit on the trees"</span>
+      } else {
+        <span><b>"{@count}"</b>" of {@crop_size} picked"</span>
+        <span class="muted">"{percent_of_crop(@count)}% of the crop"</span>
+      }
+    </p>
+    <Meter/>
+    <div class="buttons"><Buttons/></div>
+  </div>
+}
+
+view Meter() {
+  <div class="gauge">
+    <div class="filled" style.width="{percent_of_crop(@count)}%"></div>
+    for i, target in harvest.star_targets(game.best_possible) key i {
+      <span
+        class="target"
+        class.won={@count >= target}
+        style.left="{percent_of_crop(target)}%"
+        role="img"
+        aria-label="{(i + 1).with_noun("star", "stars")} for {target} fruit"
+      >
+        <Icon name={icons.star}/>"{target}"
+      </span>
+    }
+  </div>
+}
+
+view Buttons() {
+  if picking.phase == :finished {
+    <button
+      class.primary={not game.is_perfect}
+      autofocus={not game.is_perfect}
+      on.click={game.let_go()}
+    >
+      "Move the ladders"
+    </button>
+    <button class.primary={game.is_perfect} autofocus={game.is_perfect} on.click={game.open_next()}>
+      "Next orchard"
+    </button>
+  } else {
+    <button class="primary" disabled={not game.can_harvest} on.click={game.send_pickers()}>
+      "Send up the pickers"
+    </button>
+  }
+}
