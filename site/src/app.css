@@ -20,7 +20,8 @@ main {
 .play-area { grid-area: field; }
 .title { grid-area: title; }
 .title p { margin: 0; color: var(--muted-foreground); line-height: 1.35; }
-.title .caption { color: var(--primary-text); font-size: 0.8rem; font-weight: 600; }
+.caption { display: flex; justify-content: space-between; font-size: 0.8rem; font-weight: 600; }
+.caption span { color: var(--primary-text); }
 h2 { margin: 0 0 0.2rem; font-size: 1.9rem; line-height: 1.15; }
 
 @media (max-width: 56rem) {

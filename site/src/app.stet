@@ -4,6 +4,7 @@ import ./advice { Advice }
 import ./board { Board }
 import ./game
 import ./panel { Panel }
+import ./progress
 
 const config = site.Config { base: "./" }
 
@@ -11,14 +12,23 @@ view Page() {
   <div class="page">
     <header class="top"><h1>"Three Legs " <em>"in the Orchard"</em></h1></header>
     <main>
-      <title>"{game.level.name} · Three Legs in the Orchard"</title>
-      <div class="title">
-        <p class="caption">{game.puzzle.caption()}</p>
-        <h2>{game.level.name}</h2>
-        <p>{game.level.note}</p>
-      </div>
+      <OrchardTitle/>
       <div class="play-area"><Board key={game.puzzle.key()}/><Advice/></div>
       <Panel/>
     </main>
+  </div>
+}
+
+view OrchardTitle() {
+  live best = progress.record_of(game.puzzle).best
+
+  <title>"{game.level.name} · Three Legs in the Orchard"</title>
+  <div class="title">
+    <p class="caption">
+      <span>{game.puzzle.caption()}</span>
+      if @best > 0 { <span>"Your best: {@best}"</span> }
+    </p>
+    <h2>{game.level.name}</h2>
+    <p>{game.level.note}</p>
   </div>
 }

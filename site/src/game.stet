@@ -3,18 +3,21 @@ import router
 import extra/undo
 import ./geometry { Point }
 import ./hand { Hand }
+import ./harvest
+import ./notation
 import ./picking
 import ./plan { Picker, Plan, Refusal }
+import ./progress
 import ./puzzle { LevelNumber, Puzzle }
 import ./solver
 
 live addressed = Puzzle.from_key(router.query("orchard") else "")
 
-pub var puzzle = @addressed else Puzzle.numbered(1)
+pub var puzzle = wanted_puzzle()
 pub live level = @puzzle.level()
 pub live best_possible = solver.best_count(@level.orchard)
 
-pub var plan = Plan(@level.orchard)
+pub var plan = saved_plan()
 pub var hand = Hand.empty
 pub var refusal: Refusal? = none
 pub var history = undo.History<Plan>.new(max_steps: 200)
@@ -22,11 +25,28 @@ pub var history = undo.History<Plan>.new(max_steps: 200)
 pub live can_harvest = picking.phase == :planning and @plan.standing_count() > 0
 pub live is_perfect = picking.phase == :finished and picking.gathered.size >= @best_possible
 
+fn wanted_puzzle() -> Puzzle {
+  @addressed else (progress.first_without_star() else Puzzle.numbered(1))
+}
+
+fn saved_plan() -> Plan {
+  notation.restore(@level.orchard, progress.record_of(@puzzle).ladders)
+}
+
+fn save_plan() { progress.save_ladders(@puzzle, notation.write(@plan)) }
+
+task save_harvest {
+  run while picking.phase == :finished
+
+  count = picking.gathered.size
+  progress.save_harvest(@puzzle, count, harvest.stars(count, @best_possible))
+}
+
 task follow_address {
   restart on @addressed
 
-  @puzzle = @addressed else Puzzle.numbered(1)
-  @plan = Plan(@level.orchard)
+  @puzzle = wanted_puzzle()
+  @plan = saved_plan()
   @history.clear()
   let_go()
   if @addressed is none { router.replace(@puzzle.address()) }
@@ -90,16 +110,17 @@ pub fn clear() {
 
 pub fn undo_change() {
   let_go()
-  @history.undo(edit @plan)
+  if @history.undo(edit @plan) { save_plan() }
 }
 
 pub fn redo_change() {
   let_go()
-  @history.redo(edit @plan)
+  if @history.redo(edit @plan) { save_plan() }
 }
 
 fn change_plan(next: Plan) {
   if next == @plan { return }
   @history.record(@plan)
   @plan = next
+  save_plan()
 }

@@ -40,3 +40,5 @@ pub fn Orchard.letter_of(self, spot: Point) -> Text {
   index = @spots.find(spot) else panic("only firm spots have letters")
   "{Char('A' + u8(index))}"
 }
+
+pub fn Orchard.spot_with(self, letter: u8) -> Point? { @spots.get(Int(letter) - 'A') }

@@ -6,6 +6,10 @@ import ./wild
 pub type LevelNumber = Int where 1 <= it <= 12
 pub type Puzzle = numbered(LevelNumber) | daily(Date) | wild(u32)
 
+pub fn season_puzzles() -> List<Puzzle> {
+  List.filled_by(season.levels.size, i => Puzzle.numbered(i + 1))
+}
+
 // Returns none for a key that names no orchard.
 pub fn Puzzle.from_key(key: Str) -> Puzzle? {
   if key.strip_prefix("wild-") is some(seed) { return :wild(try u32.of(try seed.to_int())) }

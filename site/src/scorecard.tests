@@ -15,7 +15,7 @@ test "the pickers climb, fill their baskets and reveal the harvest" {
   wait(5s)
   expect tally(tab) == ["9 of 21 picked", "42% of the crop"]
   expect tab.count(css(".gathered .skin-apple")) == 9 and tab.count(css(".gathered")) == 9
-  expect advice(tab) == "Thin pickings, and no star yet. These ladders could pick 10 more."
+  expect advice(tab) == "Thin pickings, and no star yet. The crew could pick 10 more."
 }
 
 test "stars go by the best harvest that's possible" {

@@ -55,7 +55,7 @@ pub fn next_step(hand: Hand, plan: Plan) -> Text {
 }
 
 pub fn verdict(count: Size, best: Size) -> Text {
-  more = "These ladders could pick {best - count} more."
+  more = "The crew could pick {best - count} more."
   match harvest.stars(count, best) {
     0 => "Thin pickings, and no star yet. {more}"
     1 => "A fair harvest, and one star. {more}"

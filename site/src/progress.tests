@@ -1,0 +1,46 @@
+import test_tabs { open_tab, wait }
+import ./playing { choose, crew_counts, harvest_now }
+
+with test_tabs
+
+test "each orchard keeps its own ladders, as Undo and Redo last left them" {
+  tab = open_tab("/?orchard=4")
+  choose(tab, "ADH GIJ CEF")
+  for button in ["Undo", "Undo", "Redo"] { tab.click(button) }
+  tab.reload()
+  expect crew_counts(tab) == ["6", "11"]
+  tab.click("Clear")
+  tab.click("Undo")
+  tab.visit("/?orchard=5")
+  expect crew_counts(tab).is_empty()
+  tab.back()
+  expect crew_counts(tab) == ["6", "11"]
+}
+
+test "a worse harvest doesn't replace the best, even from another tab that ends later" {
+  (better, worse) = (open_tab("/?orchard=4"), open_tab("/?orchard=4"))
+  choose(better, "ADH GIJ")
+  choose(worse, "ADH")
+  worse.click("Send up the pickers")
+  harvest_now(better)
+  wait(10s)
+  better.reload()
+  expect better.is_visible("Your best: 17") and worse.is_visible("Your best: 17")
+}
+
+test "an address that names no orchard opens the first that has no star" {
+  tab = open_tab("/")
+  choose(tab, "ADE")
+  harvest_now(tab)
+  tab.reload()
+  expect tab.is_visible("First Rung")
+  tab.visit(each("/", "/?orchard=99"))
+  expect tab.is_visible("Elbow Room") and tab.address() == "/?orchard=2"
+}
+
+test "the game can be played when nothing can be saved" {
+  tab = open_tab("/?orchard=4")
+  tab.set_storage_full(true)
+  choose(tab, "ADH GIJ")
+  expect crew_counts(tab) == ["6", "11"]
+}
