@@ -1,22 +1,36 @@
 // A puzzle in which the player stands three-legged ladders under the fruit of an orchard.
+import icons { Icon }
 import site
 import ./advice { Advice }
 import ./board { Board }
+import ./gallery { Gallery }
 import ./game
 import ./panel { Panel }
 import ./progress
 
 const config = site.Config { base: "./" }
 
+var shows_gallery = false
+
 view Page() {
   <div class="page">
-    <header class="top"><h1>"Three Legs " <em>"in the Orchard"</em></h1></header>
+    <TopBar/>
     <main>
       <OrchardTitle/>
       <div class="play-area"><Board key={game.puzzle.key()}/><Advice/></div>
       <Panel/>
     </main>
+    if @shows_gallery { <Gallery on.close={@shows_gallery = false}/> }
   </div>
+}
+
+view TopBar() {
+  <header class="top">
+    <h1>"Three Legs " <em>"in the Orchard"</em></h1>
+    <button class="ghost" aria-label="Orchards" on.click={@shows_gallery = true}>
+      <Icon name={icons.trees}/><span class="wide-only">"Orchards"</span>
+    </button>
+  </header>
 }
 
 view OrchardTitle() {

@@ -1,0 +1,24 @@
+.gallery { width: 62rem; max-width: calc(100vw - 1rem); background: var(--background); }
+
+header { display: flex; align-items: center; gap: 1rem; }
+header p { flex: 1; margin: 0; }
+h2 { margin: 0; font-size: 1.5rem; }
+
+.tiles {
+  display: grid;
+  grid-template-columns: repeat(auto-fill, minmax(min(9rem, 28%), 1fr));
+  gap: 1rem 0.8rem;
+  margin: 0.75rem 0 1.25rem;
+}
+
+.tile { display: flex; flex-direction: column; align-items: stretch; justify-content: start; gap: 0; color: inherit; text-decoration: none; }
+.thumbnail { aspect-ratio: 14 / 11; margin-bottom: 0.3rem; border-radius: 10px; transition: scale 150ms; }
+.tile:hover .thumbnail { scale: 1.04; }
+.tile[aria-current] .thumbnail { outline: 3px solid var(--primary); outline-offset: 2px; }
+circle { fill: var(--reach); }
+
+.unknown { display: grid; place-items: center; background: #3d6b3a; color: #bdd487; }
+.unknown :global(svg) { width: 40%; height: auto; }
+
+.stars { display: flex; color: var(--muted-foreground); }
+.won :global(svg) { fill: var(--pear); stroke: var(--gold); }

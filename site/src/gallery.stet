@@ -1,0 +1,80 @@
+// A dialog that has a small picture of each orchard, and the stars that it has earned.
+import icons { Icon }
+import locale
+import widgets/dialog
+import ./drawing { pace }
+import ./game
+import ./harvest { Stars }
+import ./progress
+import ./puzzle { Puzzle, season_puzzles }
+import ./scenery { Crowns, Grass }
+import ./season
+
+pub view Gallery(on.close) {
+  var today = locale.local_date(Clock.now())
+
+  <dialog.Dialog class="gallery" aria-label="Choose an orchard" on.close={on.close()}>
+    <header>
+      <h2>"The season"</h2>
+      <p class="muted">"{progress.season_stars} of {season.levels.size * 3} stars"</p>
+      <button class="ghost icon" aria-label="Close" on.click={on.close()}>
+        <Icon name={icons.x}/>
+      </button>
+    </header>
+    <div class="tiles">
+      for puzzle in season_puzzles() key puzzle.key() {
+        <Tile puzzle={puzzle} on.open={on.close()}/>
+      }
+    </div>
+    <h2>"Over the hedge"</h2>
+    <div class="tiles">
+      if @today is some(today) {
+        <Tile puzzle={Puzzle.daily(today)} on.open={on.close()}/>
+      }
+      <button
+        class="plain tile"
+        on.click={
+          game.open_wild()
+          on.close()
+        }
+      >
+        <span class="thumbnail unknown"><Icon name={icons.dices}/></span>
+        <strong>"Grow a wild one"</strong>
+      </button>
+    </div>
+  </dialog.Dialog>
+}
+
+view Tile(puzzle: Puzzle, on.open) {
+  live level = puzzle.level()
+
+  <a
+    class="tile"
+    href={puzzle.address()}
+    aria-current={if puzzle == game.puzzle { "page" }}
+    on.click={on.open()}
+  >
+    <svg class="thumbnail" viewBox={drawing.view_box} aria-hidden="true">
+      <Grass/>
+      <Crowns crop={@level.orchard.crop}/>
+      for i, fruit in @level.orchard.crop key i {
+        <circle
+          class="reaches-{fruit.kind.name}"
+          cx={fruit.at.x * pace}
+          cy={fruit.at.y * pace}
+          r="32"
+        />
+      }
+    </svg>
+    <strong>{@level.name}</strong>
+    <StarRow stars={progress.record_of(puzzle).stars}/>
+  </a>
+}
+
+view StarRow(stars: Stars) {
+  <span class="stars" role="img" aria-label={stars.with_noun("star", "stars")}>
+    for star in 1..=3 {
+      <span class.won={star <= stars}><Icon name={icons.star}/></span>
+    }
+  </span>
+}
