@@ -2,7 +2,7 @@
 
 header { display: flex; align-items: center; gap: 1rem; }
 header p { flex: 1; margin: 0; }
-h2 { margin: 0; font-size: 1.5rem; }
+h2 { flex: none; margin: 0; font-size: 1.5rem; }
 
 .tiles {
   display: grid;

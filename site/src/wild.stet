@@ -15,7 +15,7 @@ pub fn grow(seed: Int) -> Orchard {
   spots = spaced(bare.filter(point => is_near_fruit(point, crop, 5)), 4, ladder_count * 3 + 6)
   molehills =
     spaced(bare.filter(point => not spots.has(point) and not is_near_fruit(point, crop, 1)), 8, 7)
-  Orchard { ladder_count, spots, molehills, crop }
+  Orchard { ladder_count, spots: spots.sorted_by(spot => (spot.y, spot.x)), molehills, crop }
 }
 
 fn grow_crop(edit rng: Rng) -> List<Fruit> {
