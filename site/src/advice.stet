@@ -10,7 +10,7 @@ fn shown_refusal() -> Refusal? {
   match pointer.outlook {
     :stands(_) => none
     :refused(reason) if not game.hand.feet().is_empty() => reason
-    else => game.refusal
+    else => if game.notice is some(:refused(reason)) { reason } else { none }
   }
 }
 
@@ -25,7 +25,11 @@ fn sentence() -> Text {
 fn guidance() -> Text {
   if shown_refusal() is some(reason) { return wording.refusal(reason) }
   if pointer.outlook is :stands(ladder) { return wording.stance(ladder, game.plan.orchard) }
-  wording.next_step(game.hand, game.plan)
+  match game.notice {
+    some(:hint(hint)) => wording.hint(hint, game.plan.orchard)
+    some(:third_foot(spot)) => "The third foot goes on {game.plan.orchard.letter_of(spot)}."
+    else => wording.next_step(game.hand, game.plan)
+  }
 }
 
 pub view Advice() {

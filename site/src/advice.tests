@@ -25,3 +25,20 @@ test "a stance is described before it's chosen, and Cancel puts a lifted foot ba
   tab.click("Cancel")
   expect held_spots(tab).is_empty() and crew_counts(tab) == ["7"]
 }
+
+test "hints point out a bad ladder, then two feet of a good one, and then the third" {
+  tab = open_tab("/")
+  choose(tab, "ABC")
+  tab.click("Hint")
+  expect advice(tab) == "A perfect harvest needs a ladder moved. Start with Hazel's."
+  tab.click("Take it down")
+  tab.click("Hint")
+  expect held_spots(tab) == ["A", "E"]
+  expect advice(tab) == "Try feet on A and E. Find the third, or ask again."
+  tab.click("Hint")
+  expect advice(tab) == "The third foot goes on D."
+  choose(tab, "D")
+  expect advice(tab) == "Every ladder is up. Drag a foot to move it, or send up the pickers."
+  tab.click("Hint")
+  expect advice(tab) == "Those ladders can't be bettered. Send up the pickers!"
+}

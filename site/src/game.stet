@@ -4,12 +4,16 @@ import extra/undo
 import ./geometry { Point }
 import ./hand { Hand }
 import ./harvest
+import ./hints { Hint }
 import ./notation
 import ./picking
 import ./plan { Picker, Plan, Refusal }
 import ./progress
 import ./puzzle { LevelNumber, Puzzle }
 import ./solver
+
+// What the player was last told. A hint names a ladder's third foot only if it's asked for again.
+pub type Notice = refused(Refusal) | hint(Hint) | third_foot(Point)
 
 live addressed = Puzzle.from_key(router.query("orchard") else "")
 
@@ -19,7 +23,7 @@ pub live best_possible = solver.best_count(@level.orchard)
 
 pub var plan = saved_plan()
 pub var hand = Hand.empty
-pub var refusal: Refusal? = none
+pub var notice: Notice? = none
 pub var history = undo.History<Plan>.new(max_steps: 200)
 
 pub live can_harvest = picking.phase == :planning and @plan.standing_count() > 0
@@ -75,11 +79,28 @@ pub fn choose(spot: Point) {
   picking.reset()
   var next = copy @plan
   @hand = @hand.choose(spot, edit next) catch reason { return refuse(reason) }
-  @refusal = none
+  @notice = none
   change_plan(next)
 }
 
-pub fn refuse(reason: Refusal) { @refusal = reason }
+pub fn refuse(reason: Refusal) { @notice = :refused(reason) }
+
+pub fn ask_for_hint() {
+  if @notice is some(:third_foot(_)) { return }
+  if @notice is some(:hint(:stand(_, feet))) {
+    @notice = :third_foot(feet.c)
+    return
+  }
+
+  let_go()
+  hint = hints.next_step(@plan, @best_possible)
+  @notice = :hint(hint)
+  @hand = match hint {
+    :ready => :empty
+    :take_down(picker) => :selected(picker)
+    :stand(picker, feet) => :two_feet(picker, feet.a, feet.b)
+  }
+}
 
 pub fn select(picker: Picker) {
   let_go()
@@ -90,7 +111,7 @@ pub fn select(picker: Picker) {
 pub fn let_go() {
   picking.reset()
   @hand = :empty
-  @refusal = none
+  @notice = none
 }
 
 // A foot that was dragged somewhere it can't go springs back, and the reason stays on show.

@@ -41,6 +41,9 @@ view Tools() {
     <button class="ghost small" disabled={game.plan.standing_count() == 0} on.click={game.clear()}>
       <Icon name={icons.eraser}/>"Clear"
     </button>
+    <button class="ghost small" on.click={game.ask_for_hint()}>
+      <Icon name={icons.lightbulb}/>"Hint"
+    </button>
   </div>
 }
 

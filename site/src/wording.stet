@@ -2,6 +2,7 @@
 import ./crew
 import ./hand { Hand }
 import ./harvest
+import ./hints { Hint }
 import ./ladder { Kind, Ladder }
 import ./orchard { Orchard }
 import ./plan { Plan, Refusal }
@@ -50,6 +51,18 @@ pub fn next_step(hand: Hand, plan: Plan) -> Text {
       some(picker) =>
         "Choose three lettered stones to stand {crew.name(picker)}'s ladder under the fruit."
       none => "Every ladder is up. Drag a foot to move it, or send up the pickers."
+    }
+  }
+}
+
+pub fn hint(step: Hint, orchard: Orchard) -> Text {
+  match step {
+    :ready => "Those ladders can't be bettered. Send up the pickers!"
+    :take_down(picker) =>
+      "A perfect harvest needs a ladder moved. Start with {crew.name(picker)}'s."
+    :stand(_, feet) => {
+      (first, second) = (orchard.letter_of(feet.a), orchard.letter_of(feet.b))
+      "Try feet on {first} and {second}. Find the third, or ask again."
     }
   }
 }

@@ -1,0 +1,29 @@
+// A hint is one step toward a perfect harvest, which keeps the player's own ladders where it can.
+import ./geometry { Triangle }
+import ./harvest
+import ./plan { Picker, Plan }
+import ./solver
+
+pub type Hint = ready | take_down(Picker) | stand(Picker, Triangle)
+
+// `best` is the most that can be picked in the plan's orchard.
+pub fn next_step(plan: Plan, best: Size) -> Hint {
+  if harvest.picked(plan).size >= best { return :ready }
+  finished = solver.completed(plan)
+  if harvest.picked(finished).size < best { return :take_down(worst_placed(plan)) }
+  picker = plan.idle_picker() else panic("a plan that can be improved has a spare ladder")
+  ladder = finished.ladders[picker] else panic("the first spare ladder is put up first")
+  :stand(picker, ladder.feet)
+}
+
+// The picker whose ladder it would help most to move.
+fn worst_placed(plan: Plan) -> Picker {
+  pickers = List.filled_by(plan.ladders.size, i => i).filter(i => plan.ladders[i] is not none)
+  pickers.max_by(picker => best_after_moving(plan, picker))
+    else panic("an empty plan can always be made perfect")
+}
+
+fn best_after_moving(take plan: Plan, picker: Picker) -> Int {
+  plan.take_down(picker)
+  harvest.picked(solver.completed(plan)).size
+}
