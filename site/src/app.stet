@@ -5,21 +5,25 @@ import ./advice { Advice }
 import ./board { Board }
 import ./gallery { Gallery }
 import ./game
+import ./help { Help }
+import ./keys
 import ./panel { Panel }
 import ./progress
 
 const config = site.Config { base: "./" }
 
 var shows_gallery = false
+var shows_help = false
 
 view Page() {
-  <div class="page">
+  <div class="page" on.keydown={keys.press(event)}>
     <TopBar/>
     <main>
       <OrchardTitle/>
       <div class="play-area"><Board key={game.puzzle.key()}/><Advice/></div>
       <Panel/>
     </main>
+    if @shows_help { <Help on.close={@shows_help = false}/> }
     if @shows_gallery { <Gallery on.close={@shows_gallery = false}/> }
   </div>
 }
@@ -29,6 +33,9 @@ view TopBar() {
     <h1>"Three Legs " <em>"in the Orchard"</em></h1>
     <button class="ghost" aria-label="Orchards" on.click={@shows_gallery = true}>
       <Icon name={icons.trees}/><span class="wide-only">"Orchards"</span>
+    </button>
+    <button class="ghost" aria-label="How to play" on.click={@shows_help = true}>
+      <Icon name={icons.book_open}/><span class="wide-only">"How to play"</span>
     </button>
   </header>
 }

@@ -66,6 +66,10 @@ view Stretch() {
 view Spot(at: Point, letter: Str) {
   live outlook = game.hand.foresee(at, game.plan)
 
+  fn press(key: KeyEvent) {
+    if not (key.repeat or key.ctrl or key.meta) { game.choose(at) }
+  }
+
   <g
     class="spot"
     class.taken={game.plan.picker_with_foot(at) is not none}
@@ -79,8 +83,8 @@ view Spot(at: Point, letter: Str) {
     aria-pressed={@held_feet.has(at)}
     on.focus={pointer.aim_at(at)}
     on.blur={pointer.leave()}
-    on.keydown.enter={game.choose(at)}
-    on.keydown.space.prevent={game.choose(at)}
+    on.keydown.enter={press(event)}
+    on.keydown.space.prevent={press(event)}
   >
     <circle class="spot-shadow" cx="3" cy="6" r="28"/>
     if @outlook is :stands(ladder) { <circle class="promise reaches-{ladder.top.name}" r="37"/> }

@@ -1,0 +1,40 @@
+// The whole game can be played from the keyboard, where a stone is chosen by typing its letter.
+import widgets/shortcuts { Command }
+import ./game
+import ./geometry { Point }
+import ./pointer
+
+pub type Action = choose(Point) | let_go | take_down | send_pickers | undo | redo | hint
+
+pub live commands: List<Command<Action>> = [
+  Command { id: Action.let_go, label: "Let go", keys: "escape" },
+  Command { id: Action.take_down, label: "Take down the ladder in hand", keys: "backspace" },
+  Command { id: Action.send_pickers, label: "Send up the pickers", keys: "mod+enter" },
+  Command { id: Action.undo, label: "Undo", keys: "mod+z" },
+  Command { id: Action.redo, label: "Redo", keys: "mod+shift+z" },
+  Command { id: Action.hint, label: "Hint", keys: "?" },
+]
+
+live letter_commands = game.plan.orchard.spots.map(spot => {
+  letter = game.plan.orchard.letter_of(spot)
+  Command { id: Action.choose(spot), label: letter, keys: letter.lower_ascii() }
+})
+
+var listener = shortcuts.Listener()
+
+pub fn press(event: KeyEvent) {
+  pressed = @listener.press(event, @commands + @letter_commands) else return
+  if event.repeat { return }
+
+  // A mouse that's resting on a stone would otherwise hide what the key did behind its preview.
+  pointer.leave()
+  match pressed {
+    :choose(spot) => game.choose(spot)
+    :let_go => game.let_go()
+    :take_down => if game.hand.picker() is some(picker) { game.take_down(picker) }
+    :send_pickers => game.send_pickers()
+    :undo => game.undo_change()
+    :redo => game.redo_change()
+    :hint => game.ask_for_hint()
+  }
+}

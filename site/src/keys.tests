@@ -1,0 +1,41 @@
+import test_tabs { css, open_tab, wait }
+import ./playing { crew_counts, held_spots, tally }
+
+with test_tabs
+
+test "an orchard can be played with the keys alone" {
+  tab = open_tab("/")
+  for key in ["b", "c", "escape", "a", "d", "e"] { tab.press(key) }
+  expect crew_counts(tab) == ["16"]
+  for key in ["a", "backspace"] { tab.press(key) }
+  expect crew_counts(tab).is_empty()
+  for key in ["ctrl+z", "ctrl+z", "ctrl+shift+z", "ctrl+enter"] { tab.press(key) }
+  wait(10s)
+  expect tally(tab)[0] == "16 of 16 picked"
+}
+
+test "a key that's held down chooses its stone once" {
+  tab = open_tab("/")
+  key = each("a", "enter", "space")
+  tab.focus("Spot A")
+  tab.key_down(key)
+  tab.key_repeat(key)
+  expect held_spots(tab) == ["A"]
+}
+
+test "sending up the pickers doesn't also choose the stone that has the focus" {
+  tab = open_tab("/")
+  for key in ["a", "d", "e", "e"] { tab.press(key) }
+  tab.press_in("Spot B", "ctrl+enter")
+  wait(10s)
+  expect tally(tab)[0] == "16 of 16 picked"
+}
+
+test "letters do nothing while the rules are open" {
+  tab = open_tab("/")
+  tab.click("How to play")
+  expect tab.count(css("dialog")) == 1
+  tab.press("a")
+  tab.click("Back to the orchard")
+  expect held_spots(tab).is_empty() and tab.count(css("dialog")) == 0
+}
