@@ -9,6 +9,7 @@ import ./help { Help }
 import ./keys
 import ./panel { Panel }
 import ./progress
+import ./sound
 
 const config = site.Config { base: "./" }
 
@@ -36,6 +37,14 @@ view TopBar() {
     </button>
     <button class="ghost" aria-label="How to play" on.click={@shows_help = true}>
       <Icon name={icons.book_open}/><span class="wide-only">"How to play"</span>
+    </button>
+    <button
+      class="ghost icon"
+      aria-label="Sound"
+      aria-pressed={sound.is_on}
+      on.click={sound.toggle()}
+    >
+      <Icon name={if sound.is_on { icons.volume_2 } else { icons.volume_x }}/>
     </button>
   </header>
 }

@@ -11,6 +11,7 @@ import ./plan { Picker, Plan, Refusal }
 import ./progress
 import ./puzzle { LevelNumber, Puzzle }
 import ./solver
+import ./sound
 
 // What the player was last told. A hint names a ladder's third foot only if it's asked for again.
 pub type Notice = refused(Refusal) | hint(Hint) | third_foot(Point)
@@ -39,11 +40,20 @@ fn saved_plan() -> Plan {
 
 fn save_plan() { progress.save_ladders(@puzzle, notation.write(@plan)) }
 
-task save_harvest {
+task sound_each_pick {
+  run while picking.phase == :picking and not picking.gathered.is_empty()
+  restart on picking.gathered.size
+
+  sound.pluck(picking.gathered.size, @best_possible)
+}
+
+task reward_harvest {
   run while picking.phase == :finished
 
   count = picking.gathered.size
-  progress.save_harvest(@puzzle, count, harvest.stars(count, @best_possible))
+  stars = harvest.stars(count, @best_possible)
+  progress.save_harvest(@puzzle, count, stars)
+  sound.fanfare(stars)
 }
 
 task follow_address {
@@ -80,6 +90,7 @@ pub fn choose(spot: Point) {
   var next = copy @plan
   @hand = @hand.choose(spot, edit next) catch reason { return refuse(reason) }
   @notice = none
+  sound.knock(if next == @plan { @hand.feet().size } else { 5 })
   change_plan(next)
 }
 
