@@ -23,7 +23,8 @@ fn worst_placed(plan: Plan) -> Picker {
     else panic("an empty plan can always be made perfect")
 }
 
-fn best_after_moving(take plan: Plan, picker: Picker) -> Int {
-  plan.take_down(picker)
-  harvest.picked(solver.completed(plan)).size
+fn best_after_moving(plan: Plan, picker: Picker) -> Int {
+  var trial = copy plan
+  trial.take_down(picker)
+  harvest.picked(solver.completed(trial)).size
 }

@@ -22,6 +22,13 @@ pub live outlook = if @target is some(spot) {
   Outlook.unfinished
 }
 
+// Each orchard has a new board, which may never hear the end of a press that began on the old one.
+task forget_press {
+  restart on game.puzzle
+
+  cancel()
+}
+
 fn spot_near(here: Position) -> Point? {
   game.plan.orchard.spots.first_where(spot => (position_of(spot) - here).length() <= snap_distance)
 }
@@ -56,8 +63,8 @@ pub fn up(event: PointerEvent) {
 
 fn release(ended: Press) {
   if game.hand.feet().is_empty() {
-    // If a spot was grabbed, then that was refused, or the player has let go since.
-    if ended.grabbed is none { tap_ground() }
+    // If the press had to do with a spot, that was refused, or the player has let go since.
+    if ended.grabbed is none and @target is none { tap_ground() }
     return
   }
 

@@ -1,5 +1,5 @@
 import test_tabs { BrowserTab, css, open_blank_tab, open_tab }
-import ./playing { choose, drawn_feet, held_spots }
+import ./playing { advice, choose, drawn_feet, held_spots }
 
 with test_tabs
 
@@ -53,4 +53,37 @@ test "on a phone, a second finger or an interrupted drag moves nothing" {
   tab.finger_move(css(".board"), 1000.0, 200.0)
   tab.cancel_touch()
   expect held_spots(tab).is_empty() and drawn_feet(tab) == "600,100 1000,700 200,700"
+}
+
+test "the board still works after the orchard changes under a finger" {
+  tab = open_phone()
+  tab.click("Orchards")
+  tab.click(css(".tile strong", text: "Elbow Room"))
+  tab.finger_down(css(".board"), 500.0, 100.0)
+  tab.back()
+  tab.finger_move(css(".board"), 500.0, -300.0)
+  tab.finger_up()
+  tab.tap("Spot D")
+  expect held_spots(tab) == ["D"]
+}
+
+test "Escape in the middle of a press leaves the release with nothing to do" {
+  tab = open_tab("/")
+  choose(tab, each("", "AD"))
+  point_at(tab, 10.0, 7.0)
+  tab.pointer_down()
+  tab.press("escape")
+  point_at(tab, 10.0, 2.0)
+  tab.pointer_up()
+  expect advice(tab) == "Choose three lettered stones to stand Hazel's ladder under the fruit."
+}
+
+test "a foot can't go on the grass, and the feet in hand are kept" {
+  tab = open_tab("/")
+  tab.click("Spot A")
+  point_at(tab, 0.0, 0.0)
+  tab.pointer_down()
+  tab.pointer_up()
+  expect advice(tab) == "The moles have been under there. A foot needs a lettered stone."
+  expect held_spots(tab) == ["A"]
 }
