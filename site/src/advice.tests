@@ -1,5 +1,5 @@
-import test_tabs { open_tab }
-import ./playing { advice, choose, crew_counts, held_spots }
+import test_tabs
+import ./playing { advice, choose, crew_counts, held_spots, open_quietly }
 
 with test_tabs
 
@@ -11,13 +11,13 @@ test "each mistake is explained" {
     (4, "CD", "Too wide. A ladder's feet can be 10 paces apart at most."),
     (4, "ADH GIJ EFK", "That would tangle with Rowan's ladder. They can't even touch."),
   )
-  tab = open_tab("/?orchard={orchard}")
+  tab = open_quietly("/?orchard={orchard}")
   choose(tab, letters)
   expect advice(tab) == explanation
 }
 
 test "a stance is described before it's chosen, and Cancel puts a lifted foot back" {
-  tab = open_tab("/?orchard=3")
+  tab = open_quietly("/?orchard=3")
   choose(tab, "ADG D")
   expect advice(tab) == "6.4 paces wide, 3 m tall: 7 in reach."
   tab.focus("Spot I")
@@ -27,7 +27,7 @@ test "a stance is described before it's chosen, and Cancel puts a lifted foot ba
 }
 
 test "hints point out a bad ladder, then two feet of a good one, and then the third" {
-  tab = open_tab("/")
+  tab = open_quietly("/")
   choose(tab, "ABC")
   tab.click("Hint")
   expect advice(tab) == "A perfect harvest needs a ladder moved. Start with Hazel's."

@@ -1,4 +1,5 @@
-import test_tabs { css, open_tab }
+import test_tabs { css, open_tab, wait }
+import ./playing { choose, open_quietly, tally }
 
 with test_tabs
 
@@ -15,4 +16,20 @@ test "sound stays off once it's turned off" {
   tab.click("Sound")
   tab.reload()
   expect tab.attribute("Sound", "aria-pressed") == "false"
+}
+
+test "a whole harvest plays out with the sound on, and fits a small phone" {
+  tab = open_tab("/?orchard=12")
+  tab.resize(320, 640)
+  choose(tab, "MNR")
+  tab.click("Send up the pickers")
+  wait(3s)
+  expect tally(tab) == ["4 of 43 picked", "9% of the crop"] and tab.is_visible("Next orchard")
+  expect not tab.overflows_horizontally(css("html"))
+}
+
+test "random use never breaks the page" {
+  tab = open_quietly("/?orchard={each(1, 4)}")
+  choose(tab, "ADE")
+  tab.run_random_steps(80)
 }

@@ -1,10 +1,10 @@
-import test_tabs { css, open_tab }
-import ./playing { choose }
+import test_tabs { css }
+import ./playing { choose, open_quietly }
 
 with test_tabs
 
 test "with two feet down, each spot shows how high a ladder on it would stand" {
-  tab = open_tab("/?orchard=3")
+  tab = open_quietly("/?orchard=3")
   choose(tab, "AD")
   expect tab.texts(css(".spot:has(.reaches-pear)")) == ["C", "F", "G"]
   expect tab.texts(css(".spot:has(.reaches-apple)")) == ["B", "E", "H", "I"]
@@ -13,7 +13,7 @@ test "with two feet down, each spot shows how high a ladder on it would stand" {
 }
 
 test "fruit over a ladder is marked as in reach or too high" {
-  tab = open_tab("/?orchard=3")
+  tab = open_quietly("/?orchard=3")
   choose(tab, "AGI")
   expect tab.count(css(".ladder .reaches-apple")) == 1 and tab.count(css(".too-high")) == 6
   expect tab.attribute(css(".fruit:has(.in-reach)"), "aria-label") == "apple, 7 across, 6 down"

@@ -1,10 +1,10 @@
-import test_tabs { css, open_tab, wait }
-import ./playing { choose, harvest_now }
+import test_tabs { css, wait }
+import ./playing { choose, harvest_now, open_quietly }
 
 with test_tabs
 
 test "the gallery shows the stars that have been earned, and opens an orchard" {
-  tab = open_tab("/")
+  tab = open_quietly("/")
   choose(tab, "ADE")
   harvest_now(tab)
   tab.click("Orchards")
@@ -18,7 +18,7 @@ test "the gallery shows the stars that have been earned, and opens an orchard" {
 }
 
 test "a harvest that's left in the middle isn't credited to the next orchard" {
-  tab = open_tab("/")
+  tab = open_quietly("/")
   choose(tab, "ADE")
   tab.click("Send up the pickers")
   tab.click("Orchards")
@@ -31,7 +31,7 @@ test "a harvest that's left in the middle isn't credited to the next orchard" {
 test "the day's orchard changes overnight, and each wild one has its own address" {
   (tile, heading) =
     each(("Orchard of the Day", "Orchard of the Day"), ("Grow a wild one", "A Wild Orchard"))
-  tab = open_tab("/")
+  tab = open_quietly("/")
   var addresses = Set<Text>()
   for _ in 0..2 {
     tab.click("Orchards")

@@ -1,10 +1,10 @@
-import test_tabs { css, open_tab, wait }
-import ./playing { crew_counts, held_spots, tally }
+import test_tabs { css, wait }
+import ./playing { crew_counts, held_spots, open_quietly, tally }
 
 with test_tabs
 
 test "an orchard can be played with the keys alone" {
-  tab = open_tab("/")
+  tab = open_quietly("/")
   for key in ["b", "c", "escape", "a", "d", "e"] { tab.press(key) }
   expect crew_counts(tab) == ["16"]
   for key in ["a", "backspace"] { tab.press(key) }
@@ -15,7 +15,7 @@ test "an orchard can be played with the keys alone" {
 }
 
 test "a key that's held down chooses its stone once" {
-  tab = open_tab("/")
+  tab = open_quietly("/")
   key = each("a", "enter", "space")
   tab.focus("Spot A")
   tab.key_down(key)
@@ -24,7 +24,7 @@ test "a key that's held down chooses its stone once" {
 }
 
 test "sending up the pickers doesn't also choose the stone that has the focus" {
-  tab = open_tab("/")
+  tab = open_quietly("/")
   for key in ["a", "d", "e", "e"] { tab.press(key) }
   tab.press_in("Spot B", "ctrl+enter")
   wait(10s)
@@ -32,7 +32,7 @@ test "sending up the pickers doesn't also choose the stone that has the focus" {
 }
 
 test "letters do nothing while the rules are open" {
-  tab = open_tab("/")
+  tab = open_quietly("/")
   tab.click("How to play")
   expect tab.count(css("dialog")) == 1
   tab.press("a")

@@ -1,10 +1,10 @@
-import test_tabs { css, open_tab }
-import ./playing { choose, crew_counts, held_spots }
+import test_tabs { css }
+import ./playing { choose, crew_counts, held_spots, open_quietly }
 
 with test_tabs
 
 test "each picker's row gives their own ladder's size and fruit" {
-  tab = open_tab("/?orchard=4")
+  tab = open_quietly("/?orchard=4")
   choose(tab, "ADH GIJ")
   expect tab.texts(css(".crew small"))
     == ["5 paces wide, 4 m tall", "8 paces wide, 2 m tall", "Waiting with a ladder"]
@@ -14,14 +14,14 @@ test "each picker's row gives their own ladder's size and fruit" {
 }
 
 test "the key gives each fruit's height, and the widest stance that reaches it" {
-  tab = open_tab("/")
+  tab = open_quietly("/")
   expect tab.texts(css(".heights small")) == ["up to 10 paces", "up to 7 paces", "up to 5 paces"]
   expect tab.texts(css(".heights strong")).map(it => it.lower_ascii())
     == ["apples, 2 m", "pears, 3 m", "plums, 4 m"]
 }
 
 test "Undo and Redo go by whole changes, and drop a ladder that's half made" {
-  tab = open_tab("/?orchard=4")
+  tab = open_quietly("/?orchard=4")
   expect tab.is_disabled("Undo") and tab.is_disabled("Clear")
 
   // Lifting J and putting it back changes nothing.

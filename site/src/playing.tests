@@ -1,5 +1,13 @@
 // Steps and questions that the page tests share.
-import test_tabs { BrowserTab, css }
+import test_tabs { BrowserTab, css, open_blank_tab }
+
+// Opens the page with its sound off, since a note would move the test to Chromium, which is slower.
+pub fn open_quietly(address: Str) -> BrowserTab {
+  tab = open_blank_tab()
+  tab.store(:local, "sound", "false")
+  tab.visit(address)
+  tab
+}
 
 // Chooses each of these spots with the keyboard. Spaces only make the ladders easier to read.
 pub fn choose(tab: BrowserTab, letters: Str) {

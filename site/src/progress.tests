@@ -1,10 +1,10 @@
-import test_tabs { open_tab, wait }
-import ./playing { choose, crew_counts, harvest_now }
+import test_tabs { wait }
+import ./playing { choose, crew_counts, harvest_now, open_quietly }
 
 with test_tabs
 
 test "each orchard keeps its own ladders, as Undo and Redo last left them" {
-  tab = open_tab("/?orchard=4")
+  tab = open_quietly("/?orchard=4")
   choose(tab, "ADH GIJ CEF")
   for button in ["Undo", "Undo", "Redo"] { tab.click(button) }
   tab.reload()
@@ -18,7 +18,7 @@ test "each orchard keeps its own ladders, as Undo and Redo last left them" {
 }
 
 test "a worse harvest doesn't replace the best, even from another tab that ends later" {
-  (better, worse) = (open_tab("/?orchard=4"), open_tab("/?orchard=4"))
+  (better, worse) = (open_quietly("/?orchard=4"), open_quietly("/?orchard=4"))
   choose(better, "ADH GIJ")
   choose(worse, "ADH")
   worse.click("Send up the pickers")
@@ -29,7 +29,7 @@ test "a worse harvest doesn't replace the best, even from another tab that ends 
 }
 
 test "an address that names no orchard opens the first that has no star" {
-  tab = open_tab("/")
+  tab = open_quietly("/")
   choose(tab, "ADE")
   harvest_now(tab)
   tab.reload()
@@ -39,7 +39,7 @@ test "an address that names no orchard opens the first that has no star" {
 }
 
 test "the game can be played when nothing can be saved" {
-  tab = open_tab("/?orchard=4")
+  tab = open_quietly("/?orchard=4")
   tab.set_storage_full(true)
   choose(tab, "ADH GIJ")
   expect crew_counts(tab) == ["6", "11"]

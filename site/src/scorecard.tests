@@ -1,10 +1,10 @@
-import test_tabs { css, open_tab, wait }
-import ./playing { advice, choose, crew_counts, harvest_now, held_spots, tally }
+import test_tabs { css, wait }
+import ./playing { advice, choose, crew_counts, harvest_now, held_spots, open_quietly, tally }
 
 with test_tabs
 
 test "the pickers climb, fill their baskets and reveal the harvest" {
-  tab = open_tab("/?orchard=5")
+  tab = open_quietly("/?orchard=5")
   expect tab.is_disabled("Send up the pickers") and tally(tab) == ["21 fruit on the trees"]
   expect tab.texts(css(".target")) == ["10", "16", "19"]
   choose(tab, "BCD")
@@ -24,7 +24,7 @@ test "stars go by the best harvest that's possible" {
     (12, "JPS FIO AEH CDL", "32 of 43 picked", 2, "A fine harvest"),
     (5, "BCD GHK FIJ", "19 of 21 picked", 3, "A perfect harvest"),
   )
-  tab = open_tab("/?orchard={orchard}")
+  tab = open_quietly("/?orchard={orchard}")
   choose(tab, ladders)
   harvest_now(tab)
   expect tally(tab)[0] == picked and tab.count(css(".target.won")) == stars
@@ -33,7 +33,7 @@ test "stars go by the best harvest that's possible" {
 }
 
 test "changing a ladder in the middle of a harvest calls it off" {
-  tab = open_tab("/?orchard=4")
+  tab = open_quietly("/?orchard=4")
   choose(tab, "ADH GIJ")
   tab.click("Send up the pickers")
   wait(2s)
@@ -43,7 +43,7 @@ test "changing a ladder in the middle of a harvest calls it off" {
 }
 
 test "a lifted foot is put back for the harvest, and a second harvest counts afresh" {
-  tab = open_tab("/")
+  tab = open_quietly("/")
   choose(tab, "ADE E")
   harvest_now(tab)
   expect held_spots(tab).is_empty()
@@ -53,7 +53,7 @@ test "a lifted foot is put back for the harvest, and a second harvest counts afr
 }
 
 test "the next orchard starts with no ladders, and nothing to undo" {
-  tab = open_tab("/")
+  tab = open_quietly("/")
   choose(tab, "ADE")
   harvest_now(tab)
   tab.click("Next orchard")
