@@ -7,6 +7,8 @@
   --radius: 10px;
   --background: light-dark(#faf5e6, #1b2118);
   --panel: light-dark(#f0e8d0, #283024);
+  --secondary: light-dark(#e3d8b8, #394433);
+  --accent: light-dark(#d9cca6, #44513d);
   --apple: #e8493a;
   --pear: #f6cf45;
   --plum: #8a55cf;

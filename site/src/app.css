@@ -8,6 +8,7 @@
 }
 
 .top { display: flex; align-items: center; gap: 0.25rem; min-height: 4rem; }
+.top [aria-pressed]:not(:hover) { background: none; }
 h1 { margin: 0 auto 0 0; font-size: 1.6rem; line-height: 1; }
 h1 em { color: var(--primary-text); font-weight: 400; }
 
@@ -24,8 +25,8 @@ main {
 .caption span { color: var(--primary-text); }
 h2 { margin: 0 0 0.2rem; font-size: 1.9rem; line-height: 1.15; }
 
-@media (max-width: 56rem) {
-  .page { max-width: 44rem; padding: 0 0.6rem 1.5rem; }
+@media (max-width: 40rem), (max-width: 64rem) and (orientation: portrait) {
+  .page { max-width: 50rem; padding: 0 0.6rem 1.5rem; }
   h1 { font-size: 1.15rem; }
   h2 { font-size: 1.4rem; }
   main { grid-template: "title" "field" "panel" / minmax(0, 1fr); gap: 0.75rem; }

@@ -29,6 +29,11 @@
 .spot[aria-pressed="true"] .stone { fill: #7a5126; stroke: #fffdf2; stroke-width: 5; }
 .spot[aria-pressed="true"] text { fill: #fffdf2; }
 .spot.ruled-out:not(.taken) { opacity: 0.45; }
+.harvesting .spot:not(.taken) { opacity: 0.2; }
 .promise { fill: var(--reach); stroke: #fffdf2; stroke-width: 3; }
+
+@media (max-width: 40rem) {
+  .spot > * { transform: scale(1.3); }
+}
 
 @keyframes appear { from { opacity: 0; } }

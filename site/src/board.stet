@@ -4,6 +4,7 @@ import ./drawing { move_to, position_of, scatter, seed_of }
 import ./game
 import ./geometry { Point }
 import ./ladder_picture { LadderPicture }
+import ./picking
 import ./pointer
 import ./scenery { Scenery }
 
@@ -15,6 +16,7 @@ pub view Board() {
   <svg
     class="board"
     class.over-spot={pointer.target is not none}
+    class.harvesting={picking.phase != :planning}
     viewBox={drawing.view_box}
     role="group"
     aria-label="The orchard"
@@ -27,8 +29,8 @@ pub view Board() {
     <Scenery orchard={@orchard}/>
     <Ladders/>
     if not @held_feet.is_empty() { <Stretch/> }
-    for i, spot in @orchard.spots key i { <Spot at={spot} letter={@orchard.letter_of(spot)}/> }
     <Pickers/>
+    for i, spot in @orchard.spots key i { <Spot at={spot} letter={@orchard.letter_of(spot)}/> }
     for i, fruit in @orchard.crop key i { <HangingFruit fruit={fruit}/> }
     if game.is_perfect { <Blossom/> }
   </svg>
@@ -87,7 +89,7 @@ view Spot(at: Point, letter: Str) {
     on.keydown.space.prevent={press(event)}
   >
     <circle class="spot-shadow" cx="3" cy="6" r="28"/>
-    if @outlook is :stands(ladder) { <circle class="promise reaches-{ladder.top.name}" r="37"/> }
+    if @outlook is :stands(ladder) { <circle class="promise reaches-{ladder.top.name}" r="41"/> }
     <path
       class="stone"
       transform="rotate({scatter(seed_of(at), 360)})"

@@ -13,6 +13,10 @@
 
 .petal { fill: #ffe3ea; stroke: #f5a9bd; stroke-width: 2; animation: blow linear; }
 
+@media (max-width: 40rem) {
+  .fruit:not(.gathered) { scale: 1.2; }
+}
+
 @keyframes reach { from { rotate: -14deg; } to { rotate: 14deg; } }
 @keyframes hoist { from { scale: 0; } }
 @keyframes blow { to { translate: 400px 1200px; rotate: 720deg; } }

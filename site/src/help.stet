@@ -20,7 +20,8 @@ pub view Help(on.close) {
       <li>
         <b>"Wide means low."</b>" A ladder's width is the gap between its two farthest feet, and "
         "each square is a pace. It reaches plums if that's up to {Kind.plum.spread} paces, pears up "
-        "to {Kind.pear.spread}, and apples up to {Kind.apple.spread}."
+        "to {Kind.pear.spread}, and apples up to {Kind.apple.spread}. "
+        "Fruit in reach gets a white ring, and fruit that's too high gets an arrow."
       </li>
       <li><b>"No tangles."</b>" Triangles can't overlap, touch or share a stone."</li>
       <li>

@@ -17,7 +17,7 @@ fn Frame.top(self) -> Position { (@left + @right + @pole) / 3.0 }
 
 fn Frame.bottom(self) -> Position { @left.toward(@right, 0.5) }
 
-pub fn Frame.bottom_rung(self) -> Position { @bottom().toward(@top(), 0.1) }
+pub fn Frame.bottom_rung(self) -> Position { @bottom().toward(@top(), 0.25) }
 
 pub fn Frame.top_rung(self) -> Position { @top() - @forward() * 25.0 }
 

@@ -102,7 +102,7 @@ pub const levels: List<Level> = [
   },
   Level {
     name: "The Old Giant",
-    note: "Three grafts on one trunk, with the best fruit the hardest to reach.",
+    note: "Three grafts on one trunk, with the plums at the very top.",
     orchard: Orchard.from_map(3, """
       ^ . . o . . . . . o . . .
       . . . . . . o . . . ^ . .
