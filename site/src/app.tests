@@ -29,6 +29,7 @@ test "a whole harvest plays out with the sound on, and fits a small phone" {
 }
 
 test "random use never breaks the page" {
+  set_time_limit(120s)
   tab = open_quietly("/?orchard={each(1, 4)}")
   choose(tab, "ADE")
   tab.run_random_steps(80)

@@ -1,5 +1,5 @@
-import test_tabs { css }
-import ./playing { choose, open_quietly }
+import test_tabs { css, wait }
+import ./playing { choose, harvest_now, open_quietly }
 
 with test_tabs
 
@@ -17,4 +17,18 @@ test "fruit over a ladder is marked as in reach or too high" {
   choose(tab, "AGI")
   expect tab.count(css(".ladder .reaches-apple")) == 1 and tab.count(css(".too-high")) == 6
   expect tab.attribute(css(".fruit:has(.in-reach)"), "aria-label") == "apple, 7 across, 6 down"
+}
+
+test "fruit hangs on its point of the grid, and then lands in its own picker's basket" {
+  tab = open_quietly("/?orchard=4")
+  tab.set_reduced_motion(true)
+  pear = css("[aria-label='pear, 9 across, 1 down']")
+  expect tab.attribute(pear, "style")?.contains("900px 100px") == true
+
+  choose(tab, "ADH GIJ")
+  harvest_now(tab)
+  wait(1s)
+  gathered = tab.bounding_boxes(css(".gathered"))
+  baskets = tab.bounding_boxes(css(".basket"))
+  expect baskets.map(basket => gathered.count(fruit => fruit.overlaps(basket))) == [6, 11]
 }

@@ -31,6 +31,8 @@ pub fn picker_of(plan: Plan, fruit: Fruit) -> Picker? {
 }
 
 pub fn basket(plan: Plan, picker: Picker) -> List<Fruit> {
+  claim every fruit in result { can_pick(plan, picker, fruit) }
+
   plan.orchard.crop.filter(fruit => picker_of(plan, fruit) == picker)
 }
 

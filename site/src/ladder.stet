@@ -1,5 +1,5 @@
 // A ladder is the triangle of its feet, and its two farthest feet decide how high it stands.
-import ./geometry { Point, Triangle }
+import ./geometry { Point, Triangle, distance_squared }
 
 // Each kind of fruit hangs at its own height. A ladder that's that high can have its feet up to
 // `spread` paces apart.
@@ -34,7 +34,11 @@ pub fn Ladder.reaches(self, fruit: Fruit) -> Bool {
 }
 
 pub proof fn height_follows_spread(ladder: Ladder) {
-  spec spread = ladder.feet.longest_edge_squared()
+  spec feet = ladder.feet
+  spec spread = max(
+    distance_squared(feet.a, feet.b),
+    max(distance_squared(feet.a, feet.c), distance_squared(feet.b, feet.c)),
+  )
   claim spread <= 10 * 10
   claim ladder.meters() == if spread <= 5 * 5 { 4 } else if spread <= 7 * 7 { 3 } else { 2 }
 }

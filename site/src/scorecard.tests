@@ -1,4 +1,4 @@
-import test_tabs { css, wait }
+import test_tabs { css, role, wait }
 import ./playing { advice, choose, crew_counts, harvest_now, held_spots, open_quietly, tally }
 
 with test_tabs
@@ -14,6 +14,8 @@ test "the pickers climb, fill their baskets and reveal the harvest" {
   expect 0 < tab.count(css(".gathered")) < 9
   wait(5s)
   expect tally(tab) == ["9 of 21 picked", "42% of the crop"]
+  expect tab.attribute(css(".filled"), "style")?.contains("42%") == true
+  expect tab.attribute(role(:img, "3 stars for 19 fruit"), "style")?.contains("90%") == true
   expect tab.count(css(".gathered .skin-apple")) == 9 and tab.count(css(".gathered")) == 9
   expect advice(tab) == "Thin pickings, and no star yet. The crew could pick 10 more."
 }

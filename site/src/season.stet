@@ -6,7 +6,7 @@ pub data Level { name: Text, note: Text, orchard: Orchard }
 pub const levels: List<Level> = [
   Level {
     name: "First Rung",
-    note: "One ladder and one tree. Fruit on the very edge of a triangle counts.",
+    note: "One ladder and one tree. A fruit counts if its center is inside the triangle, or on its edge.",
     orchard: Orchard.from_map(1, """
       . . . ^ . . . . . . . . .
       . . . . . . o . . . . . ^
