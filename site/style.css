@@ -9,6 +9,7 @@
   --panel: light-dark(#f0e8d0, #283024);
   --secondary: light-dark(#e3d8b8, #394433);
   --accent: light-dark(#d9cca6, #44513d);
+  --muted-foreground: light-dark(#595141, #c4c8b8);
   --apple: #e8493a;
   --pear: #f6cf45;
   --plum: #8a55cf;
