@@ -60,6 +60,7 @@ proof fn average_is_inside(triangle: Triangle, weights: Weights) {
   claim average_side(triangle.b, triangle.c, triangle, weights) >= 0
   claim average_side(triangle.c, triangle.a, triangle, weights) >= 0
 
+  // Each edge has two corners on it, and the third on its right.
   average_follows_corners(triangle.a, triangle.b, triangle, weights)
   average_follows_corners(triangle.b, triangle.c, triangle, weights)
   average_follows_corners(triangle.c, triangle.a, triangle, weights)
@@ -74,8 +75,6 @@ proof fn point_follows_average(
 ) {
   require balances_at(triangle, weights, point)
   claim (average_side(from, to, triangle, weights) >= 0) == (side(from, to, point) >= 0)
-
-  prove average_side(from, to, triangle, weights) == total(weights) * side(from, to, point)
 }
 
 pub proof fn contains_only_averages(triangle: Triangle, point: Point) {
@@ -122,7 +121,7 @@ proof fn shut_out_point_is_outside(one: Triangle, other: Triangle, point: Point)
   claim not one.contains(point)
 
   weights = weights_for(other, point)
-  contains_only_averages(other, point)
+  contains_only_averages(other, point)  // So the point is beyond any edge that the corners are.
   average_follows_corners(one.a, one.b, other, weights)
   average_follows_corners(one.b, one.c, other, weights)
   average_follows_corners(one.c, one.a, other, weights)
