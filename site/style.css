@@ -7,9 +7,8 @@
   --radius: 10px;
   --background: light-dark(#faf5e6, #1b2118);
   --panel: light-dark(#f0e8d0, #283024);
-  --secondary: light-dark(#e3d8b8, #394433);
-  --accent: light-dark(#d9cca6, #44513d);
-  --muted-foreground: light-dark(#595141, #c4c8b8);
+  --secondary: light-dark(#fffdf5, #171d14);
+  --accent: light-dark(#f4eedb, #2c3527);
   --apple: #e8493a;
   --pear: #f6cf45;
   --plum: #8a55cf;
