@@ -26,6 +26,8 @@ test "a worse harvest doesn't replace the best, even from another tab that ends 
   wait(10s)
   better.reload()
   expect better.is_visible("Your best: 17") and worse.is_visible("Your best: 17")
+  worse.click("Orchards")
+  expect worse.is_visible("1 of 36 stars")
 }
 
 test "an address that names no orchard opens the first that has no star" {
