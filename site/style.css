@@ -8,7 +8,7 @@
   --background: light-dark(#faf5e6, #1b2118);
   --panel: light-dark(#f0e8d0, #283024);
   --secondary: light-dark(#fffdf5, #171d14);
-  --accent: light-dark(#f4eedb, #2c3527);
+  --accent: light-dark(#f4eedb, #252d21);
   --apple: #e8493a;
   --pear: #f6cf45;
   --plum: #8a55cf;
