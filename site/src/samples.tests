@@ -2,6 +2,7 @@
 import ./geometry { Point }
 import ./orchard { Orchard }
 import ./plan { Picker, Plan }
+import ./puzzle { Puzzle }
 
 // The spots are A B C D in the top row, E in the third, and F G H in the fourth.
 const map = """
@@ -17,4 +18,17 @@ pub fn spot(plan: Plan, letter: u8) -> Point { plan.orchard.spots[letter - 'A'] 
 
 pub fn stand(edit plan: Plan, picker: Picker, feet: Str) {
   plan.stand(picker, spot(plan, feet[0]), spot(plan, feet[1]), spot(plan, feet[2]))
+}
+
+pub fn orchard_at(key: Str) -> Orchard {
+  (Puzzle.from_key(key) else panic("that key names no orchard")).level().orchard
+}
+
+// All that a player can see of an orchard: its ladders, and a map with each stone's letter.
+pub fn chart(orchard: Orchard) -> Text {
+  var marks = List.filled(10, List.filled(13, Text(".")))
+  for stone in orchard.spots { marks[stone.y][stone.x] = orchard.letter_of(stone) }
+  for molehill in orchard.molehills { marks[molehill.y][molehill.x] = "^" }
+  for fruit in orchard.crop { marks[fruit.at.y][fruit.at.x] = "{fruit.kind.meters - 1}" }
+  "{orchard.ladder_count} ladders\n" + marks.map(row => row.join(" ")).join("\n")
 }
