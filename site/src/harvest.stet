@@ -8,6 +8,8 @@ import ./plan { Picker, Plan }
 pub fn picked(plan: Plan) -> List<Fruit> {
   claim result == plan.orchard.crop.filter(fruit => is_over_tall_ladder(plan, fruit))
   claim result.size <= plan.orchard.crop.size
+  // A fruit counts once.
+  claim result.all_distinct(fruit => fruit.at)
 
   plan.orchard.crop.filter(fruit => picker_of(plan, fruit) is not none)
 }

@@ -7,11 +7,24 @@ pub type LadderCount = Int where 1 <= it <= 5
 // Each firm spot is named by a letter.
 pub type Spots = List<Point> where it.size <= 26
 
-pub data Orchard {
+pub type Orchard {
+  pub readonly ladder_count: LadderCount,
+  pub readonly spots: Spots = [],
+  pub readonly molehills: List<Point> = [],
+  pub readonly crop: List<Fruit> = [],
+}
+  // No two fruit hang over one point, where they would look like one and count as two.
+  claim @crop.all_distinct(fruit => fruit.at)
+
+pub fn Orchard.new(
   ladder_count: LadderCount,
-  spots: Spots = [],
-  molehills: List<Point> = [],
-  crop: List<Fruit> = [],
+  spots: Spots,
+  molehills: List<Point>,
+  crop: List<Fruit>,
+) -> Orchard {
+  proved require crop.all_distinct(fruit => fruit.at)
+
+  Orchard { ladder_count, spots, molehills, crop }
 }
 
 // Reads a map that has a word for each point of the grid. `o` is a firm spot and `^` a molehill,
@@ -19,7 +32,11 @@ pub data Orchard {
 pub fn Orchard.from_map(ladder_count: LadderCount, map: Str) -> Orchard {
   var orchard = Orchard { ladder_count }
   for y, line in map.lines() {
+    invariant every fruit in orchard.crop { fruit.at.y < y }
+
     for x, mark in line.split(' ').list() {
+      invariant every fruit in orchard.crop { fruit.at.y < y or (fruit.at.y == y and fruit.at.x < x) }
+
       at = Point(Column(x), Row(y))
       match mark {
         "o" => orchard.spots.push(at)

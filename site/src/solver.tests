@@ -24,12 +24,9 @@ fn slow_best(plan: Plan, first_spot: Int) -> Int {
 test "the search finds as much as trying every plan does" {
   var rng = random.new(each(0..40))
   spots = List.filled_by(11, _ => Point(rng.below(11), rng.below(8)))
-  crop = List.filled_by(30, _ => Fruit {
-    at: Point(rng.below(11), rng.below(8)),
-    kind: Kind.all[rng.below(3)],
-  })
-
-  orchard = Orchard { ladder_count: rng.between(1, 3), spots, crop }
+  points = rng.sample(List.filled_by(88, i => Point(i % 11, i / 11)), 30)
+  crop = points.map(at => Fruit { at, kind: Kind.all[rng.below(3)] })
+  orchard = Orchard(rng.between(1, 3), spots, [], crop)
   expect best_count(orchard) == slow_best(Plan(orchard), 0)
 }
 
@@ -41,4 +38,4 @@ test "a standing ladder is left where it is, even if it's badly placed" {
   expect harvest.picked(finished).size == 2
 }
 
-expect best_count(Orchard { ladder_count: 3 }) == 0
+expect best_count(Orchard(3, [], [], [])) == 0

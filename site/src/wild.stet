@@ -15,10 +15,12 @@ pub fn grow(seed: Int) -> Orchard {
   spots = spaced(bare.filter(point => is_near_fruit(point, crop, 5)), 4, ladder_count * 3 + 6)
   molehills =
     spaced(bare.filter(point => not spots.has(point) and not is_near_fruit(point, crop, 1)), 8, 7)
-  Orchard { ladder_count, spots: spots.sorted_by(spot => (spot.y, spot.x)), molehills, crop }
+  Orchard(ladder_count, spots.sorted_by(spot => (spot.y, spot.x)), molehills, crop)
 }
 
 fn grow_crop(edit rng: Rng) -> List<Fruit> {
+  claim result.all_distinct(fruit => fruit.at)
+
   trunks = spaced(shuffled_grid(edit rng, margin: 2), 10, tree_kinds.size)
   var crop = List<Fruit>()
   for at in shuffled_grid(edit rng, margin: 1) {
@@ -35,9 +37,18 @@ fn is_near_fruit(point: Point, crop: [Fruit], limit_squared: Int) -> Bool {
 }
 
 fn shuffled_grid(edit rng: Rng, margin: Int = 0) -> List<Point> {
+  claim result.all_distinct(point => point)
+
   var points = List<Point>()
   for y in margin..=grid_height - margin {
-    for x in margin..=grid_width - margin { points.push(Point(x, y)) }
+    invariant points.all_distinct(point => point) and every point in points { point.y < y }
+
+    for x in margin..=grid_width - margin {
+      invariant points.all_distinct(point => point)
+      invariant every point in points { point.y < y or (point.y == y and point.x < x) }
+
+      points.push(Point(x, y))
+    }
   }
 
   rng.shuffle(edit points)
