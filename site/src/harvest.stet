@@ -8,6 +8,7 @@ import ./plan { Picker, Plan }
 pub fn picked(plan: Plan) -> List<Fruit> {
   claim result == plan.orchard.crop.filter(fruit => is_over_tall_ladder(plan, fruit))
   claim result.size <= plan.orchard.crop.size
+
   // A fruit counts once.
   claim result.all_distinct(fruit => fruit.at)
 
@@ -28,14 +29,61 @@ pub spec fn can_pick(plan: Plan, picker: Int, fruit: Fruit) -> Bool {
 pub fn picker_of(plan: Plan, fruit: Fruit) -> Picker? {
   claim (result is not none) == is_over_tall_ladder(plan, fruit)
   claim if result is some(picker) { can_pick(plan, picker, fruit) }
+  claim every picker in 0..plan.ladders.size {
+    if can_pick(plan, picker, fruit) { result == picker }
+  } by {
+    if result is some(first) and first < picker {
+      pickers_never_meet(plan, first, picker, fruit.at)
+    }
+  }
 
   plan.ladders.find_where(ladder => ladder is some(standing) and standing.reaches(fruit))
 }
 
 pub fn basket(plan: Plan, picker: Picker) -> List<Fruit> {
-  claim every fruit in result { can_pick(plan, picker, fruit) }
+  claim result == in_reach_of(plan, picker)
+  claim result.all_distinct(fruit => fruit.at)
 
   plan.orchard.crop.filter(fruit => picker_of(plan, fruit) == picker)
+}
+
+pub spec fn in_reach_of(plan: Plan, picker: Int) -> [Fruit] {
+  plan.orchard.crop.filter(fruit => can_pick(plan, picker, fruit))
+}
+
+// Tip out all the baskets, and that's the harvest, with nothing lost and nothing twice.
+pub proof fn baskets_make_the_harvest(plan: Plan) {
+  claim is_permutation(tipped_out(plan, plan.ladders.size), picked(plan))
+  claim range_list(0, plan.ladders.size).sum(picker => in_reach_of(plan, picker).size)
+    == picked(plan).size
+
+  first_baskets(plan, plan.ladders.size)
+}
+
+spec fn tipped_out(plan: Plan, basket_count: Int) -> [Fruit] {
+  range_list(0, basket_count).flat_map(picker => in_reach_of(plan, picker))
+}
+
+proof fn first_baskets(plan: Plan, count: Int) {
+  require 0 <= count <= plan.ladders.size
+
+  spec so_far =
+    plan.orchard.crop.filter(fruit => any picker in 0..count { can_pick(plan, picker, fruit) })
+  claim is_permutation(tipped_out(plan, count), so_far)
+
+  if count > 0 {
+    last = count - 1
+    first_baskets(plan, last)
+    prove every fruit in plan.orchard.crop {
+      every picker in 0..last {
+        not (can_pick(plan, picker, fruit) and can_pick(plan, last, fruit))
+      }
+    } by {
+      pickers_never_meet(plan, picker, last, fruit.at)
+    }
+
+    prove tipped_out(plan, count) == tipped_out(plan, last) + in_reach_of(plan, last)
+  }
 }
 
 // The pickers take turns, so that all their baskets fill together.

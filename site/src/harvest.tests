@@ -13,3 +13,10 @@ test "fruit on an edge is picked, and fruit that's too high is left" {
 
 expect star_targets(17) == [9, 14, 17]
 expect [8, 9, 13, 14, 16, 17].map(count => stars(count, 17)) == [0, 1, 1, 2, 2, 3]
+
+test "the pickers take turns, until the fuller basket has the last of the fruit" {
+  var plan = sample_plan()
+  stand(edit plan, 0, "ABF")
+  stand(edit plan, 1, "CDH")
+  expect picking_order(plan).filter_map(fruit => picker_of(plan, fruit)) == [0, 1, 0, 1, 1]
+}

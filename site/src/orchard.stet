@@ -35,7 +35,9 @@ pub fn Orchard.from_map(ladder_count: LadderCount, map: Str) -> Orchard {
     invariant every fruit in orchard.crop { fruit.at.y < y }
 
     for x, mark in line.split(' ').list() {
-      invariant every fruit in orchard.crop { fruit.at.y < y or (fruit.at.y == y and fruit.at.x < x) }
+      invariant every fruit in orchard.crop {
+        fruit.at.y < y or (fruit.at.y == y and fruit.at.x < x)
+      }
 
       at = Point(Column(x), Row(y))
       match mark {
