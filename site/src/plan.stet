@@ -3,6 +3,7 @@
 import ./geometry { Point, Triangle, are_apart, distance_squared, side }
 import ./ladder { Ladder }
 import ./orchard { Orchard }
+import ./tangle_proofs { share_ground, tangled_triangles_meet }
 
 // A picker is known by their position in a plan's ladders.
 pub type Picker = Size
@@ -50,12 +51,27 @@ pub fn Plan.try_stance(self, picker: Picker, a: Point, b: Point, c: Point) -> La
   claim succeeds == @has_room(picker, a, b, c)
   claim if succeeds { Triangle.through(a, b, c) == result.feet }
 
+  // A refusal that blames another ladder names one that's really in the way.
+  claim if fails :tangles(neighbor) {
+    neighbor != picker
+      and @ladders[neighbor] is some(other)
+      and Triangle.through(a, b, c) is some(feet)
+      and share_ground(feet, other.feet)
+  }
+
+  claim if fails :foot_taken(neighbor) {
+    neighbor != picker
+      and @ladders[neighbor] is some(other)
+      and (other.feet.has_corner(a) or other.feet.has_corner(b) or other.feet.has_corner(c))
+  }
+
   spots = @orchard.spots
   if not (spots.has(a) and spots.has(b) and spots.has(c)) { fail Refusal.soft_ground }
   feet = Triangle.through(a, b, c) else fail Refusal.in_a_line
   ladder = Ladder.on(feet) else fail Refusal.too_wide
   for neighbor, standing in @ladders {
     if neighbor != picker and standing is some(other) and not are_apart(feet, other.feet) {
+      proof tangled_triangles_meet(feet, other.feet)
       shares_foot = feet.corners().any(foot => other.feet.has_corner(foot))
       fail if shares_foot { Refusal.foot_taken(neighbor) } else { Refusal.tangles(neighbor) }
     }
