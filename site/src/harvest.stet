@@ -7,12 +7,17 @@ import ./plan { Picker, Plan }
 // The fruit that the pickers bring in, in the crop's order.
 pub fn picked(plan: Plan) -> List<Fruit> {
   claim result == plan.orchard.crop.filter(fruit => is_over_tall_ladder(plan, fruit))
+  claim result.size == size_of(plan)
   claim result.size <= plan.orchard.crop.size
 
   // A fruit counts once.
   claim result.all_distinct(fruit => fruit.at)
 
   plan.orchard.crop.filter(fruit => picker_of(plan, fruit) is not none)
+}
+
+pub spec fn size_of(plan: Plan) -> Int {
+  plan.orchard.crop.count(fruit => is_over_tall_ladder(plan, fruit))
 }
 
 pub spec fn is_over_tall_ladder(plan: Plan, fruit: Fruit) -> Bool {
@@ -54,10 +59,16 @@ pub spec fn in_reach_of(plan: Plan, picker: Int) -> [Fruit] {
 // Tip out all the baskets, and that's the harvest, with nothing lost and nothing twice.
 pub proof fn baskets_make_the_harvest(plan: Plan) {
   claim is_permutation(tipped_out(plan, plan.ladders.size), picked(plan))
-  claim range_list(0, plan.ladders.size).sum(picker => in_reach_of(plan, picker).size)
-    == picked(plan).size
 
   first_baskets(plan, plan.ladders.size)
+}
+
+pub proof fn basket_sizes_add_up(plan: Plan) {
+  claim range_list(0, plan.ladders.size).sum(picker => in_reach_of(plan, picker).size)
+    == size_of(plan)
+
+  first_baskets(plan, plan.ladders.size)
+  prove tipped_out(plan, plan.ladders.size).size == size_of(plan)
 }
 
 spec fn tipped_out(plan: Plan, basket_count: Int) -> [Fruit] {

@@ -29,7 +29,7 @@ pub type Plan { pub readonly orchard: Orchard, pub readonly ladders: List<Ladder
     }
   }
 
-spec fn is_on_firm_ground(feet: Triangle, orchard: Orchard) -> Bool {
+pub spec fn is_on_firm_ground(feet: Triangle, orchard: Orchard) -> Bool {
   orchard.spots.has(feet.a) and orchard.spots.has(feet.b) and orchard.spots.has(feet.c)
 }
 
@@ -114,5 +114,12 @@ pub fn Plan.take_down(edit self, picker: Picker) {
 pub spec fn Plan.differs_only_for(self, picker: Picker, before: Plan) -> Bool {
   identical(@orchard, before.orchard) and every other in 0..@ladders.size {
     other == picker or @ladders[other] == before.ladders[other]
+  }
+}
+
+// This plan has all of that one's ladders, where they stood, and may have more.
+pub spec fn Plan.builds_on(self, start: Plan) -> Bool {
+  @orchard == start.orchard and every picker in 0..@ladders.size {
+    start.ladders[picker] is none or @ladders[picker] == start.ladders[picker]
   }
 }
