@@ -8,6 +8,26 @@ pub type Hint = ready | take_down(Picker) | stand(Picker, Triangle)
 
 // `best` is the most that can be picked in the plan's orchard.
 pub fn next_step(plan: Plan, best: Size) -> Hint {
+  claim (result == :ready) == (harvest.size_of(plan) >= best)
+
+  // The player is told to move a ladder only if there's no perfect harvest without that.
+  claim if result is :take_down(picker) {
+    plan.ladders[picker] is not none and every rival: Plan {
+      if rival.builds_on(plan) { harvest.size_of(rival) < best }
+    }
+  }
+
+  // A stance that's suggested will be accepted, and is part of a perfect harvest.
+  claim if result is :stand(picker, feet) {
+    plan.ladders[picker] is none
+      and plan.has_room(picker, feet.a, feet.b, feet.c)
+      and any perfect: Plan {
+        perfect.builds_on(plan)
+          and perfect.ladders[picker]?.feet == feet
+          and harvest.size_of(perfect) >= best
+      }
+  }
+
   if harvest.picked(plan).size >= best { return :ready }
   finished = solver.completed(plan)
   if harvest.picked(finished).size < best { return :take_down(worst_placed(plan)) }

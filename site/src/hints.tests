@@ -1,9 +1,17 @@
 import random
-import ./season
+import ./samples { orchard_at }
 
 test "following the hints leads from any muddle to a perfect harvest" {
-  index = each(0..12)
-  var plan = Plan(season.levels[index].orchard), rng = random.new(each(0..3))
+  follow_hints("{each(1..=12)}", each(0..3))
+}
+
+test "it does in daily and wild orchards too" {
+  number = each(10..30)
+  follow_hints(each("2027-01-{number}", "wild-{number}"), number)
+}
+
+fn follow_hints(key: Str, muddle_seed: Int) {
+  var plan = Plan(orchard_at(key)), rng = random.new(muddle_seed)
   for _ in 0..40 {
     feet = rng.sample(plan.orchard.spots, 3)
     plan.stand(rng.below(plan.ladders.size), feet[0], feet[1], feet[2]) catch _ { continue }
@@ -20,4 +28,5 @@ test "following the hints leads from any muddle to a perfect harvest" {
   }
 
   expect harvest.picked(plan).size == best
+  expect next_step(plan, best) == :ready
 }
