@@ -1,7 +1,8 @@
 import random
 import ./geometry { Point }
 import ./ladder { Fruit, Kind }
-import ./samples { sample_plan, stand }
+import ./model
+import ./samples { orchard_at, sample_plan, stand }
 
 // Tries every plan, with no ordering and no bound, and asks the harvest for each one's count.
 fn slow_best(plan: Plan, first_spot: Int) -> Int {
@@ -28,6 +29,12 @@ test "the search finds as much as trying every plan does" {
   crop = points.map(at => Fruit { at, kind: Kind.all[rng.below(3)] })
   orchard = Orchard(rng.between(1, 3), spots, [], crop)
   expect best_count(orchard) == slow_best(Plan(orchard), 0)
+}
+
+test "the best of a daily or wild orchard is what the model finds" {
+  number = each(1..=31)
+  orchard = orchard_at(each("2027-01-{number.zero_pad(2)}", "wild-{number}"))
+  expect best_count(orchard) == model.best_count(orchard)
 }
 
 test "a standing ladder is left where it is, even if it's badly placed" {
