@@ -1,6 +1,5 @@
 // The line under the board, which says what to do next or what went wrong.
 import ./game
-import ./picking
 import ./plan { Refusal }
 import ./pointer
 import ./wording
@@ -15,10 +14,10 @@ fn shown_refusal() -> Refusal? {
 }
 
 fn sentence() -> Text {
-  match picking.phase {
+  match game.phase {
     :planning => guidance()
     :picking => "Up they go…"
-    :finished => wording.verdict(picking.gathered.size, game.best_possible)
+    :finished => wording.verdict(game.round)
   }
 }
 
@@ -35,8 +34,8 @@ fn guidance() -> Text {
 pub view Advice() {
   <div class="advice" class.refused={shown_refusal() is not none}>
     <p role="status">{sentence()}</p>
-    if picking.phase == :picking {
-      <button class="small" on.click={picking.skip_to_end()}>"Skip"</button>
+    if game.phase == :picking {
+      <button class="small" on.click={game.skip_to_end()}>"Skip"</button>
     } else if game.hand is :selected(picker) {
       <button class="small" on.click={game.take_down(picker)}>"Take it down"</button>
     } else if game.hand != :empty {

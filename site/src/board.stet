@@ -4,7 +4,6 @@ import ./drawing { move_to, position_of, scatter, seed_of }
 import ./game
 import ./geometry { Point }
 import ./ladder_picture { LadderPicture }
-import ./picking
 import ./pointer
 import ./scenery { Scenery }
 
@@ -16,7 +15,7 @@ pub view Board() {
   <svg
     class="board"
     class.over-spot={pointer.target is not none}
-    class.harvesting={picking.phase != :planning}
+    class.harvesting={game.phase != :planning}
     viewBox={drawing.view_box}
     role="group"
     aria-label="The orchard"

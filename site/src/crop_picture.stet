@@ -6,7 +6,6 @@ import ./game
 import ./harvest
 import ./ladder { Fruit, Ladder }
 import ./ladder_picture { Frame }
-import ./picking
 import ./pointer
 
 // The ladders as they would be if the foot in hand were put down where the pointer is.
@@ -21,7 +20,7 @@ fn with_preview(take ladders: List<Ladder?>) -> List<Ladder> {
 }
 
 pub view Pickers() {
-  live is_up = picking.phase != :planning
+  live is_up = game.phase != :planning
 
   for picker, standing in game.plan.ladders key picker {
     ladder = standing else continue
@@ -35,7 +34,7 @@ pub view Pickers() {
       style.translate="{at.x}px {at.y}px"
       style.rotate="{frame.heading()}rad"
     >
-      <g class.busy={picking.phase == :picking}><PickerShape picker={picker}/></g>
+      <g class.busy={game.phase == :picking}><PickerShape picker={picker}/></g>
     </g>
   }
 }
@@ -53,7 +52,7 @@ view Basket(at: Position) {
 pub view HangingFruit(fruit: Fruit) {
   live is_reached =
     @previewed_ladders.first_where(ladder => ladder.feet.contains(fruit.at))?.reaches(fruit)
-  live is_gathered = picking.gathered.has(fruit)
+  live is_gathered = game.round.gathered.has(fruit)
   live at = (if @is_gathered { place_in_basket(fruit) } else { none }) else position_of(fruit.at)
 
   <g
@@ -63,7 +62,7 @@ pub view HangingFruit(fruit: Fruit) {
     role="img"
     aria-label="{fruit.kind.name}, {fruit.at.x} across, {fruit.at.y} down"
   >
-    if @is_reached == true and picking.phase == :planning { <circle class="in-reach" r="34"/> }
+    if @is_reached == true and game.phase == :planning { <circle class="in-reach" r="34"/> }
     <FruitShape kind={fruit.kind}/>
     if @is_reached == false {
       <g class="too-high" transform="translate(22 17)">

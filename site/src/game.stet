@@ -1,66 +1,68 @@
-// The orchard that's open, and the ladders in it.
+// The orchard that's open, the ladders in it, and the harvest as it plays out.
 import router
 import extra/undo
 import ./geometry { Point }
 import ./hand { Hand }
-import ./harvest
 import ./hints { Hint }
 import ./notation
-import ./picking
 import ./plan { Picker, Plan, Refusal }
 import ./progress
 import ./puzzle { LevelNumber, Puzzle }
-import ./solver
+import ./round { Round }
 import ./sound
+
+const climb_time = 1100ms
+const pick_time = 130ms
+const landing_time = 500ms
 
 // What the player was last told. A hint names a ladder's third foot only if it's asked for again.
 pub type Notice = refused(Refusal) | hint(Hint) | third_foot(Point)
 
 live addressed = Puzzle.from_key(router.query("orchard") else "")
 
-pub var puzzle = wanted_puzzle()
+pub var round = saved_round()
+pub live puzzle = @round.puzzle
 pub live level = @puzzle.level()
-pub live best_possible = solver.best_count(@level.orchard)
+pub live best_possible = @round.best_possible
+pub live plan = @round.plan
+pub live phase = @round.phase
+pub live count = @round.count()
 
-pub var plan = saved_plan()
 pub var hand = Hand.empty
 pub var notice: Notice? = none
 pub var history = undo.History<Plan>.new(max_steps: 200)
 
-pub live can_harvest = picking.phase == :planning and @plan.standing_count() > 0
-pub live is_perfect = picking.phase == :finished and picking.gathered.size >= @best_possible
+pub live can_harvest = @phase == :planning and @plan.standing_count() > 0
+pub live is_perfect = @round.is_perfect()
 
 fn wanted_puzzle() -> Puzzle {
   @addressed else (progress.first_without_star() else Puzzle.numbered(1))
 }
 
-fn saved_plan() -> Plan {
-  notation.restore(@level.orchard, progress.record_of(@puzzle).ladders)
+fn saved_round() -> Round {
+  wanted = wanted_puzzle()
+  Round(wanted, progress.record_of(wanted).ladders)
 }
 
-fn save_plan() { progress.save_ladders(@puzzle, notation.write(@plan)) }
-
 task sound_each_pick {
-  run while picking.phase == :picking and not picking.gathered.is_empty()
-  restart on picking.gathered.size
+  run while @phase == :picking and @count > 0
+  restart on @count
 
-  sound.pluck(picking.gathered.size, @best_possible)
+  sound.pluck(@count, @best_possible)
 }
 
 task reward_harvest {
-  run while picking.phase == :finished
+  run while @phase == :finished
 
-  count = picking.gathered.size
-  stars = harvest.stars(count, @best_possible)
-  progress.save_harvest(@puzzle, count, stars)
-  sound.fanfare(stars)
+  progress.save_harvest(@puzzle, @count, @round.stars())
+  sound.fanfare(@round.stars())
 }
 
 task follow_address {
   restart on @addressed
 
-  @puzzle = wanted_puzzle()
-  @plan = saved_plan()
+  // A new round solves its orchard, so the one that the page began with isn't made again.
+  if wanted_puzzle() != @puzzle { @round = saved_round() }
   @history.clear()
   let_go()
   if @addressed is none { router.replace(@puzzle.address()) }
@@ -82,11 +84,32 @@ pub fn open_wild() {
 pub fn send_pickers() {
   if not @can_harvest { return }
   let_go()
-  picking.start(@plan)
+  play_harvest()
+}
+
+// The pickers climb, and then fill their baskets a fruit at a time.
+action play_harvest() {
+  skip if running
+
+  @round.start_picking()
+  await sleep(climb_time)
+  while @round.pick_one() { await sleep(pick_time) }
+  await sleep(landing_time)
+  @round.finish()
+}
+
+pub fn skip_to_end() {
+  play_harvest.stop()
+  @round.finish()
+}
+
+fn call_off_harvest() {
+  play_harvest.stop()
+  @round.call_off()
 }
 
 pub fn choose(spot: Point) {
-  picking.reset()
+  call_off_harvest()
   var next = copy @plan
   @hand = @hand.choose(spot, edit next) catch reason { return refuse(reason) }
   @notice = none
@@ -120,7 +143,7 @@ pub fn select(picker: Picker) {
 
 // Drops whatever is going on, be it a half-made ladder or a harvest.
 pub fn let_go() {
-  picking.reset()
+  call_off_harvest()
   @hand = :empty
   @notice = none
 }
@@ -137,22 +160,28 @@ pub fn take_down(picker: Picker) {
 
 pub fn clear() {
   let_go()
-  change_plan(Plan(@level.orchard))
+  change_plan(Plan(@plan.orchard))
 }
 
 pub fn undo_change() {
   let_go()
-  if @history.undo(edit @plan) { save_plan() }
+  var earlier = copy @plan
+  if @history.undo(edit earlier) { keep_plan(earlier) }
 }
 
 pub fn redo_change() {
   let_go()
-  if @history.redo(edit @plan) { save_plan() }
+  var later = copy @plan
+  if @history.redo(edit later) { keep_plan(later) }
 }
 
 fn change_plan(next: Plan) {
   if next == @plan { return }
   @history.record(@plan)
-  @plan = next
-  save_plan()
+  keep_plan(next)
+}
+
+fn keep_plan(next: Plan) {
+  @round.set_plan(next)
+  progress.save_ladders(@puzzle, notation.write(@plan))
 }

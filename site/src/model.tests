@@ -23,7 +23,9 @@ fn is_within(feet: Feet, paces: Int) -> Bool {
   edges(feet).all(((p, q)) => (p.x - q.x).pow(2) + (p.y - q.y).pow(2) <= paces * paces)
 }
 
-pub fn can_stand(feet: Feet) -> Bool { area(feet[0], feet[1], feet[2]) != 0 and is_within(feet, 10) }
+pub fn can_stand(feet: Feet) -> Bool {
+  area(feet[0], feet[1], feet[2]) != 0 and is_within(feet, 10)
+}
 
 pub fn tangle(one: Feet, other: Feet) -> Bool {
   one.any(foot => covers(other, foot))
@@ -37,7 +39,12 @@ fn cross(p: Point, q: Point, r: Point, s: Point) -> Bool {
 
 pub fn fruit_count(orchard: Orchard, feet: Feet) -> Int {
   orchard.crop.count(fruit => {
-    widest = match fruit.kind { :apple => 10; :pear => 7; :plum => 5 }
+    widest = match fruit.kind {
+      :apple => 10
+      :pear => 7
+      :plum => 5
+    }
+
     covers(feet, fruit.at) and is_within(feet, widest)
   })
 }

@@ -11,6 +11,8 @@ pub fn write(plan: Plan) -> List<Text> {
 
 // Saved text may have been changed by hand, so a ladder that can't stand is left down.
 pub fn restore(orchard: Orchard, ladders: [Text]) -> Plan {
+  claim result.orchard == orchard
+
   var plan = Plan(orchard)
   for picker in 0..min(ladders.size, orchard.ladder_count) {
     feet = ladders[picker].bytes.filter_map(letter => orchard.spot_with(letter))

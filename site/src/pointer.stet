@@ -3,7 +3,6 @@ import ./drawing { Position, position_of }
 import ./game
 import ./geometry { Point }
 import ./hand { Outlook }
-import ./picking
 
 // A press this near to a spot is meant for it. No two spots are within twice this of each other.
 const snap_distance = 75.0
@@ -42,7 +41,7 @@ pub fn move(event: PointerEvent) {
 
 // With feet in hand, nothing is chosen until the release, so a finger can slide about to preview.
 pub fn down(event: PointerEvent) {
-  if event.button != 0 or @press is not none or picking.phase == :picking { return }
+  if event.button != 0 or @press is not none or game.phase == :picking { return }
   move(event)
   if game.hand.feet().is_empty() and @target is some(spot) {
     game.choose(spot)
@@ -78,7 +77,7 @@ fn tap_ground() {
     game.plan.ladders.find_where(ladder => ladder is some(standing) and here.is_in(standing.feet))
   match owner {
     some(picker) => game.select(picker)
-    none if game.hand == :empty and picking.phase == :planning => game.refuse(:soft_ground)
+    none if game.hand == :empty and game.phase == :planning => game.refuse(:soft_ground)
     none => game.let_go()
   }
 }

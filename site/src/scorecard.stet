@@ -2,10 +2,8 @@
 import icons { Icon }
 import ./game
 import ./harvest
-import ./picking
 
 live crop_size = game.plan.orchard.crop.size
-live count = picking.gathered.size
 
 // This rounds down, so that only the whole crop is 100%.
 fn percent_of_crop(fruit_count: Int) -> Int { fruit_count * 100 / @crop_size }
@@ -13,11 +11,11 @@ fn percent_of_crop(fruit_count: Int) -> Int { fruit_count * 100 / @crop_size }
 pub view Scorecard() {
   <div class="scorecard" tabindex="-1">
     <p class="tally">
-      if picking.phase == :planning {
+      if game.phase == :planning {
         <span><b>"{@crop_size}"</b>" fruit on the trees"</span>
       } else {
-        <span><b>"{@count}"</b>" of {@crop_size} picked"</span>
-        <span class="muted">"{percent_of_crop(@count)}% of the crop"</span>
+        <span><b>"{game.count}"</b>" of {@crop_size} picked"</span>
+        <span class="muted">"{percent_of_crop(game.count)}% of the crop"</span>
       }
     </p>
     <Meter/>
@@ -27,11 +25,11 @@ pub view Scorecard() {
 
 view Meter() {
   <div class="gauge">
-    <div class="filled" style.width="{percent_of_crop(@count)}%"></div>
+    <div class="filled" style.width="{percent_of_crop(game.count)}%"></div>
     for i, target in harvest.star_targets(game.best_possible) key i {
       <span
         class="target"
-        class.won={@count >= target}
+        class.won={game.count >= target}
         style.left="{percent_of_crop(target)}%"
         role="img"
         aria-label="{(i + 1).with_noun("star", "stars")} for {target} fruit"
@@ -43,7 +41,7 @@ view Meter() {
 }
 
 view Buttons() {
-  if picking.phase == :finished {
+  if game.phase == :finished {
     <button
       class.primary={not game.is_perfect}
       autofocus={not game.is_perfect}

@@ -1,11 +1,11 @@
 // The sentences that tell the player what's going on.
 import ./crew
 import ./hand { Hand }
-import ./harvest
 import ./hints { Hint }
 import ./ladder { Kind, Ladder }
 import ./orchard { Orchard }
 import ./plan { Plan, Refusal }
+import ./round { Round }
 
 pub fn refusal(reason: Refusal) -> Text {
   match reason {
@@ -67,9 +67,9 @@ pub fn hint(step: Hint, orchard: Orchard) -> Text {
   }
 }
 
-pub fn verdict(count: Size, best: Size) -> Text {
-  more = "The crew could pick {best - count} more."
-  match harvest.stars(count, best) {
+pub fn verdict(round: Round) -> Text {
+  more = "The crew could pick {round.best_possible - round.count()} more."
+  match round.stars() {
     0 => "Thin pickings, and no star yet. {more}"
     1 => "A fair harvest, and one star. {more}"
     2 => "A fine harvest, and two stars. {more}"
