@@ -13,6 +13,9 @@ import ./sound
 
 const config = site.Config { base: "./" }
 
+// Nothing goes around these, so the claims in records.stet cover all the progress that's saved.
+claim never uses Storage.set except [progress.save_ladders, progress.save_harvest, sound.toggle]
+
 var shows_gallery = false
 var shows_help = false
 

@@ -4,7 +4,6 @@ import extra/undo
 import ./geometry { Point }
 import ./hand { Hand }
 import ./hints { Hint }
-import ./notation
 import ./plan { Picker, Plan, Refusal }
 import ./progress
 import ./puzzle { LevelNumber, Puzzle }
@@ -54,7 +53,7 @@ task sound_each_pick {
 task reward_harvest {
   run while @phase == :finished
 
-  progress.save_harvest(@puzzle, @count, @round.stars())
+  progress.save_harvest(@round)
   sound.fanfare(@round.stars())
 }
 
@@ -183,5 +182,5 @@ fn change_plan(next: Plan) {
 
 fn keep_plan(next: Plan) {
   @round.set_plan(next)
-  progress.save_ladders(@puzzle, notation.write(@plan))
+  progress.save_ladders(@round)
 }

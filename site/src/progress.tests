@@ -46,3 +46,14 @@ test "the game can be played when nothing can be saved" {
   choose(tab, "ADH GIJ")
   expect crew_counts(tab) == ["6", "11"]
 }
+
+test "progress that an earlier version saved is read, and kept through the next save" {
+  tab = open_quietly("/")
+  tab.store(:local, "orchards", `{"by_key":{"4":{"ladders":["AHD","","GIJ"],"best":19,"stars":2}}}`)
+  choose(tab, "ADE")
+  harvest_now(tab)
+  tab.visit("/?orchard=4")
+  expect crew_counts(tab) == ["6", "11"] and tab.is_visible("Your best: 19")
+  tab.click("Orchards")
+  expect tab.is_visible("5 of 36 stars")
+}

@@ -1,0 +1,57 @@
+// What's remembered of each orchard: where the ladders were left, and the best harvest.
+import json { Json }
+import ./harvest { Stars }
+import ./notation
+import ./round { Round }
+
+pub data Record { ladders: List<Text> = [], best: Size = 0, stars: Stars = 0 }
+Record is Json
+
+pub type Records { by_key: Map<Text, Record> = Map() }
+  // No orchard's best harvest ever falls, and no star is taken away.
+  claim every method {
+    every key: Text {
+      @at(key).best >= (old self).at(key).best and @at(key).stars >= (old self).at(key).stars
+    }
+  }
+
+pub Records is Json
+
+pub fn Records.new() -> Records { Records {} }
+
+pub fn Records.at(self, key: Str) -> Record { @by_key.get(key) else Record {} }
+
+pub fn Records.note_ladders(edit self, round: Round) {
+  spec was = (old self).at(round.puzzle.key())
+  claim @at(round.puzzle.key()) == Record { ..was, ladders: notation.write(round.plan) }
+  claim @differs_only_for(round, old self)
+
+  @by_key.get_or_insert(round.puzzle.key(), Record {}).ladders = notation.write(round.plan)
+}
+
+// A harvest counts only once it has finished.
+pub fn Records.note_harvest(edit self, round: Round) {
+  spec was = (old self).at(round.puzzle.key())
+  spec count = harvest.picked(round.plan).size
+  claim @at(round.puzzle.key())
+    == if round.phase == :finished {
+      Record {
+        ..was,
+        best: max(was.best, count),
+        stars: max(was.stars, harvest.stars(count, round.best_possible)),
+      }
+    } else {
+      was
+    }
+
+  claim @differs_only_for(round, old self)
+
+  if round.phase != :finished { return }
+  edit record = @by_key.get_or_insert(round.puzzle.key(), Record {})
+  record.best = max(record.best, round.count())
+  record.stars = max(record.stars, round.stars())
+}
+
+pub spec fn Records.differs_only_for(self, round: Round, before: Records) -> Bool {
+  every key: Text { key == round.puzzle.key() or @at(key) == before.at(key) }
+}
