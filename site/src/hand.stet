@@ -1,6 +1,7 @@
 // A ladder goes up one foot at a time. The hand holds the feet that have been chosen so far, and
 // the plan doesn't change until the third is down.
-import ./geometry { Point, distance_squared }
+import ./geometry { Point, Triangle, distance_squared }
+import ./geometry_proofs { apart_shares_no_point }
 import ./ladder { Ladder, highest_kind }
 import ./plan { Picker, Plan, Refusal }
 
@@ -27,7 +28,20 @@ pub fn Hand.feet(self) -> List<Point> {
 
 // Returns the hand after the player chooses a spot. Choosing a foot that's in hand takes it back.
 pub fn Hand.choose(self, spot: Point, edit plan: Plan) -> Hand fails Refusal {
+  require (@picker() else 0) < plan.ladders.size
   claim if fails or result != :empty { identical(plan, old plan) }
+  claim if @picker() is some(picker) { plan.differs_only_for(picker, old plan) }
+
+  // A second foot is refused only if no third could make a ladder of it.
+  claim if fails and self is :one_foot(picker, first) {
+    every third: Point { not plan.has_room(picker, first, spot, third) }
+  }
+
+  // A third is taken just when the rules allow it, and the ladder then stands on those three.
+  claim if self is :two_feet(picker, first, second) and spot != first and spot != second {
+    succeeds == (old plan).has_room(picker, first, second, spot)
+      and (fails or plan.ladders[picker]?.feet == Triangle.through(first, second, spot))
+  }
 
   match self {
     :empty | :selected(_) => begin(spot, plan)
@@ -48,6 +62,13 @@ pub fn Hand.choose(self, spot: Point, edit plan: Plan) -> Hand fails Refusal {
 
 // Lifts the foot that's on this spot, or else starts a spare ladder there.
 fn begin(spot: Point, plan: Plan) -> Hand fails Refusal {
+  // With a ladder to spare, a first foot is refused only if no ladder could have it.
+  claim if fails and plan.idle_picker() is some(picker) {
+    every second: Point {
+      every third: Point { not plan.has_room(picker, spot, second, third) }
+    }
+  }
+
   if plan.picker_with_foot(spot) is some(owner) and plan.ladders[owner] is some(ladder) {
     staying = ladder.feet.corners().filter(foot => foot != spot)
     return :two_feet(owner, staying[0], staying[1])
@@ -60,8 +81,24 @@ fn begin(spot: Point, plan: Plan) -> Hand fails Refusal {
 
 // The plan would refuse this foot in the end, but it's kinder to say so at once.
 fn check_clear(spot: Point, picker: Picker, plan: Plan) fails Refusal {
+  claim if fails {
+    every one: Point {
+      every other: Point {
+        not plan.has_room(picker, spot, one, other) and not plan.has_room(picker, one, spot, other)
+      }
+    }
+  }
+
   for neighbor, standing in plan.ladders {
     if neighbor != picker and standing is some(ladder) {
+      prove every feet: Triangle {
+        if feet.has_corner(spot) and geometry.are_apart(feet, ladder.feet) {
+          not ladder.feet.contains(spot) and not ladder.feet.has_corner(spot)
+        }
+      } by {
+        apart_shares_no_point(feet, ladder.feet, spot)
+      }
+
       if ladder.feet.has_corner(spot) { fail Refusal.foot_taken(neighbor) }
       if ladder.feet.contains(spot) { fail Refusal.tangles(neighbor) }
     }
