@@ -56,6 +56,8 @@ pub fn Orchard.from_map(ladder_count: LadderCount, map: Str) -> Orchard {
 }
 
 pub fn Orchard.letter_of(self, spot: Point) -> Text {
+  claim result.size == 1 and @spot_with(result.bytes[0]) == spot
+
   index = @spots.find(spot) else panic("only firm spots have letters")
   "{Char('A' + u8(index))}"
 }
