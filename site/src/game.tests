@@ -1,0 +1,137 @@
+// The claims stop at Round and Records. This checks the handlers that drive them, by playing long
+// random games on the page and in a notebook, and comparing the two after every step.
+import random { Rng }
+import test_tabs { BrowserTab, css, wait }
+import ./crew
+import ./model { Feet }
+import ./orchard { Orchard }
+import ./playing { crew_counts, open_quietly, tally }
+import ./samples { orchard_at }
+
+type Step = stand | take_down | undo | redo | send | skip | wait_it_out | change_orchard | reload
+
+// Some come up more often, so that there are ladders to harvest and harvests to interrupt.
+const steps: List<Step> = Step.all + [Step.stand, :stand, :stand, :send, :send]
+
+data Plot { name: Text, orchard: Orchard, ladders: List<Feet?>, best: Int = 0 }
+
+fn Plot.new(key: Str, name: Str) -> Plot {
+  orchard = orchard_at(key)
+  Plot { name, orchard, ladders: List.filled(orchard.ladder_count, none) }
+}
+
+fn Plot.baskets(self) -> List<Int> {
+  @ladders.filter_map(feet => model.fruit_count(@orchard, try feet))
+}
+
+fn Plot.free_stance(self, edit rng: Rng) -> Feet? {
+  for _ in 0..50 {
+    spots = rng.sample(@orchard.spots, 3)
+    feet = [spots[0], spots[1], spots[2]]
+    is_clear = not @ladders.any(ladder => ladder is some(other) and model.tangle(feet, other))
+    if is_clear and model.can_stand(feet) { return feet }
+  }
+
+  none
+}
+
+data Notebook {
+  open: Plot,
+  other: Plot,
+  earlier: List<List<Feet?>> = [],
+  later: List<List<Feet?>> = [],
+  phase: round.Phase = :planning,
+}
+
+fn Notebook.set_ladder(edit self, picker: Picker, feet: Feet?) {
+  @earlier.push(@open.ladders)
+  @later = []
+  @open.ladders[picker] = feet
+  @phase = :planning
+}
+
+fn Notebook.finish_harvest(edit self) {
+  if @phase != :picking { return }
+  @phase = :finished
+  @open.best = max(@open.best, @open.baskets().sum())
+}
+
+// A step that the page doesn't offer just now is passed over.
+fn Notebook.play(edit self, step: Step, tab: BrowserTab, edit rng: Rng) {
+  match step {
+    :stand => {
+      picker = @open.ladders.find(none) else return
+      feet = @open.free_stance(edit rng) else return
+      playing.choose(tab, feet.map(foot => @open.orchard.letter_of(foot)).join(""))
+      @set_ladder(picker, feet)
+    }
+    :take_down => {
+      picker = rng.below(@open.ladders.size)
+      if @open.ladders[picker] is none { return }
+      tab.click("Take down {crew.name(picker)}'s ladder")
+      @set_ladder(picker, none)
+    }
+    :undo => {
+      ladders = @earlier.pop() else return
+      tab.click("Undo")
+      @later.push(replace(edit @open.ladders, ladders))
+      @phase = :planning
+    }
+    :redo => {
+      ladders = @later.pop() else return
+      tab.click("Redo")
+      @earlier.push(replace(edit @open.ladders, ladders))
+      @phase = :planning
+    }
+    :send => {
+      if @phase != :planning or @open.baskets().is_empty() { return }
+      tab.click("Send up the pickers")
+      wait(1200ms)  // The first fruit is in a basket by then.
+      @phase = :picking
+    }
+    :skip => {
+      if @phase == :picking { tab.click("Skip") }
+      @finish_harvest()
+    }
+    :wait_it_out => {
+      wait(10s)
+      @finish_harvest()
+    }
+    :change_orchard => {
+      tab.click("Orchards")
+      tab.click(css(".tile strong", text: @other.name))
+      self = Notebook { open: @other, other: @open }
+    }
+    :reload => {
+      tab.reload()
+      self = Notebook { open: @open, other: @other }
+    }
+  }
+}
+
+fn Notebook.check(self, tab: BrowserTab) {
+  (picked, crop_size) = (@open.baskets().sum(), @open.orchard.crop.size)
+  expect tab.texts(css("h2")) == [@open.name]
+  expect crew_counts(tab) == @open.baskets().map(size => "{size}")
+  expect tally(tab)[0] == match @phase {
+    :planning => "{crop_size} fruit on the trees"
+    :picking => "{min(picked, 1)} of {crop_size} picked"
+    :finished => "{picked} of {crop_size} picked"
+  }
+
+  shown_best = tab.texts(css(".caption span")).get(1)?.lower_ascii()
+  expect shown_best == if @open.best > 0 { some("your best: {@open.best}") } else { none }
+  expect tab.is_disabled("Undo") == @earlier.is_empty()
+  expect tab.is_disabled("Redo") == @later.is_empty()
+}
+
+test "what's shown and saved follows the ladders through any game" with test_tabs {
+  set_time_limit(120s)
+  var rng = random.new(each(0..4))
+  var notebook = Notebook { open: Plot("4", "Plum High"), other: Plot("2", "Elbow Room") }
+  tab = open_quietly("/?orchard=4")
+  for _ in 0..80 {
+    notebook.play(steps[rng.below(steps.size)], tab, edit rng)
+    notebook.check(tab)
+  }
+}
