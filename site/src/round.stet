@@ -27,6 +27,7 @@ pub type Round {
 
 pub fn Round.new(puzzle: Puzzle, saved_ladders: [Text]) -> Round {
   claim result.puzzle == puzzle and result.phase == :planning
+  claim result.plan == notation.restore(puzzle.level().orchard, saved_ladders)
 
   orchard = puzzle.level().orchard
   plan = notation.restore(orchard, saved_ladders)
@@ -42,6 +43,7 @@ pub fn Round.count(self) -> Size {
 }
 
 pub fn Round.stars(self) -> Stars {
+  claim result == harvest.stars(@count(), @best_possible)
   claim if @phase == :finished { (result == 3) == is_unbeaten(@plan) }
 
   harvest.stars(@count(), @best_possible)
