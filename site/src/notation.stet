@@ -26,7 +26,6 @@ pub fn restore(orchard: Orchard, ladders: [Text]) -> Plan {
 
   var plan = Plan(orchard)
   for picker in 0..min(ladders.size, orchard.ladder_count) {
-    invariant plan.orchard == orchard
     invariant every later in picker..plan.ladders.size { plan.ladders[later] is none }
     invariant every saved: Plan {
       if saved.orchard == orchard and spells(ladders, saved) {

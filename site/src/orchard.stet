@@ -32,8 +32,6 @@ pub fn Orchard.new(
 pub fn Orchard.from_map(ladder_count: LadderCount, map: Str) -> Orchard {
   var orchard = Orchard { ladder_count }
   for y, line in map.lines() {
-    invariant every fruit in orchard.crop { fruit.at.y < y }
-
     for x, mark in line.split(' ').list() {
       invariant every fruit in orchard.crop {
         fruit.at.y < y or (fruit.at.y == y and fruit.at.x < x)

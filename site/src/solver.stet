@@ -103,13 +103,12 @@ fn triples(count: Size) -> List<Triple> {
 
   var found = List<Triple>()
   for c in 0..count {
-    invariant has_triples_below(found, c)
+    invariant has_triples_below(found, c)  // Each pass adds those whose highest number is c.
 
     for b in 0..c {
       invariant has_triples_below(found, c) and has_pairs_below(found, b, c)
 
       for a in 0..b {
-        invariant has_triples_below(found, c) and has_pairs_below(found, b, c)
         invariant every earlier in 0..a { found.has((earlier, b, c)) }
 
         found.push((a, b, c))

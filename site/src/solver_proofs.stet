@@ -158,8 +158,6 @@ proof fn most_from(open: [Stance], i: Int, spare: Int) {
     open[i].fruit_count + most(clear_of(open[i], open[i + 1..]), spare - 1),
     most(open[i + 1..], spare),
   )
-
-  prove open[i..][1..] == open[i + 1..]
 }
 
 // This is why the search can give up early.
@@ -206,12 +204,6 @@ proof fn reaches_add_up(plan: Plan) {
   } by {
     basket_is_reach(plan, picker)
   }
-
-  sum_same(
-    pickers,
-    picker => harvest.in_reach_of(plan, picker).size,
-    picker => basket_size(plan, picker),
-  )
 }
 
 proof fn one_more_ladder(before: Plan, after: Plan, picker: Picker) {
@@ -221,7 +213,7 @@ proof fn one_more_ladder(before: Plan, after: Plan, picker: Picker) {
   claim harvest.size_of(after) == harvest.size_of(before) + basket_size(after, picker)
 
   reaches_add_up(before)
-  reaches_add_up(after)
+  reaches_add_up(after)  // Both harvests are sums, which differ only for this picker.
   sum_differs_at(
     range_list(0, after.ladders.size),
     picker,
@@ -242,8 +234,6 @@ proof fn stances_are_apart(plan: Plan, first: Int, one: Stance, second: Int, oth
   require first != second and is_stance_of(one, plan, first) and is_stance_of(other, plan, second)
   claim are_apart(one.feet, other.feet) and one != other
 
-  unfold is_stance_of(one, plan, first)
-  unfold is_stance_of(other, plan, second)
   if plan.ladders[first] is some(near) and plan.ladders[second] is some(far) {
     same_ground_tangles_alike(one.feet, near.feet, far.feet)
     same_ground_tangles_alike(other.feet, far.feet, one.feet)
@@ -261,11 +251,10 @@ proof fn most_covers(rival: Plan, pickers: [Int], open: [Stance], spare: Int) {
   claim pickers.sum(picker => basket_size(rival, picker)) <= most(open, spare)
 
   if pickers.size == 0 { return }
-  prove any stance in open { is_stance_of(stance, rival, pickers[0]) }
   if pickers.find_where(picker => is_stance_of(open[0], rival, picker)) is some(at) {
+    // Someone has the first stance, so the other pickers are all clear of it.
     others = pickers.without(at)
     rest = clear_of(open[0], open[1..])
-    distinct_without(pickers, at, picker => picker)
     prove every picker in others {
       any stance in rest { is_stance_of(stance, rival, picker) }
     } by {
@@ -273,8 +262,6 @@ proof fn most_covers(rival: Plan, pickers: [Int], open: [Stance], spare: Int) {
     }
 
     most_covers(rival, others, rest, spare - 1)
-    sum_without(pickers, at, picker => basket_size(rival, picker))
-    unfold is_stance_of(open[0], rival, pickers[at])
   } else {
     most_covers(rival, pickers, open[1..], spare)
   }
@@ -287,11 +274,10 @@ proof fn stays_open(rival: Plan, first: Int, second: Int, open: [Stance]) {
 
   if open.find_where(stance => is_stance_of(stance, rival, second)) is some(at) {
     stances_are_apart(rival, first, open[0], second, open[at])
-    prove open[1..][at - 1] == open[at]
-    prove clear_of(open[0], open[1..]).has(open[at])
   }
 }
 
+// Whatever a rival adds to the plan is a choice of open stances, one for each of its newcomers.
 proof fn no_rival_adds_more(plan: Plan, open: [Stance], rival: Plan) {
   require rival.builds_on(plan)
   require if plan.idle_picker() is not none { lists_all_that_fit(plan, open) }

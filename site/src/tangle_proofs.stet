@@ -149,7 +149,6 @@ proof fn side_follows_pulls(from: Point, to: Point, other: Triangle, point: Poin
   claim if side(from, to, point) > 0 { pulls_right(w, sides) }
   claim if side(from, to, point) == 0 { pulls_right(w, sides) == pulls_left(w, sides) }
 
-  prove total(w) == side(other.a, other.b, other.c)
   sum_follows_pulls(w, sides, side(other.a, other.b, other.c), side(from, to, point))
 }
 
@@ -252,8 +251,4 @@ spec fn between(triangle: Triangle, p: Point, at_p: Int, q: Point, at_q: Int) ->
 proof fn meeting(one: Triangle, here: Weights, other: Triangle, there: Weights) {
   require meet_at(one, here, other, there)
   claim share_ground(one, other) and share_ground(other, one)
-
-  unfold share_ground(one, other)
-  unfold share_ground(other, one)
-  prove meet_at(other, there, one, here)
 }

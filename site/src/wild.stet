@@ -44,7 +44,6 @@ fn shuffled_grid(edit rng: Rng, margin: Int = 0) -> List<Point> {
     invariant points.all_distinct(point => point) and every point in points { point.y < y }
 
     for x in margin..=grid_width - margin {
-      invariant points.all_distinct(point => point)
       invariant every point in points { point.y < y or (point.y == y and point.x < x) }
 
       points.push(Point(x, y))
