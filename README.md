@@ -25,18 +25,42 @@ A harvest counts once it has finished or been skipped, so changing a ladder or l
 
 ## What's proved
 
+**Ladders**
+
 - Every plan has one ladder at most for each picker, and keeps rules 1 and 3. A stance is accepted just when it's on firm spots, not in a line, not too wide and apart from the others. A refused one changes nothing, and moving one ladder never moves another (plan.stet).
+- A stance that's refused as tangled, or for a taken foot, really meets the ladder that it blames (plan.stet). With a ladder to spare, a first or second foot is refused only if no stance could be made of it (hand.stet). Which reason is given for any other refusal is only tested.
 - A ladder's height follows rule 2, so a wider one is never taller (ladder.stet).
-- The harvest is exactly the fruit of the crop that's over a tall enough ladder, each taken once. No point is in two ladders' triangles, and a basket holds only what its own ladder reaches (harvest.stet).
-- "Inside or on" means just what it should: the point is a weighted average of the corners. Triangles that are called apart share no ground, even at fractions of a pace (geometry_proofs.stet).
-- Stars follow the shares above, given the best possible harvest (harvest.stet). Finding that harvest is only tested.
+- "Inside or on" means just what it should: the point is a weighted average of the corners. Triangles are called apart just when they share no ground, even at fractions of a pace (geometry_proofs.stet, tangle_proofs.stet).
+
+**The harvest**
+
+- No orchard has two fruit on one point, whatever its map or seed (orchard.stet).
+- The harvest is exactly the fruit of the crop that's over a tall enough ladder, each taken once. A basket has exactly what its own ladder reaches, and the baskets together are the harvest (harvest.stet).
+- The best possible harvest is just that: some plan picks it, and no plan picks more (solver.stet, solver_proofs.stet). Stars follow the shares above (harvest.stet), so a finished harvest has three just when no plan picks more (round.stet).
+- Given that best, each hint is true. It says "ready" just when the plan reaches it, and asks for a ladder to be moved only if one has to be. A stance that it suggests is allowed, and part of a perfect plan (hints.stet). That the hints get there in a few steps is only tested.
+
+**The page's state**
+
+- The page keeps one Round, whose ladders and best possible harvest are those of its orchard. Its count is never more than the harvest of the ladders now standing, and is exactly that once the pickers finish. Changing the ladders calls the harvest off (round.stet).
+- Saving a finished round raises its orchard's best and stars to those of its harvest. No save lowers a best, takes a star away or touches another orchard's record (records.stet). The compiler checks that only the two saves in progress.stet and the sound switch write to storage (app.stet).
+- Ladders that are written down read back as the same plan (notation.stet). An orchard's key reads back as that orchard, so no two share a record (puzzle.stet).
+
+The proofs are about calls that return, so they don't rule out a panic or a long wait. They stop at the Round and the records, and don't cover the views, the handlers or the browser's storage.
+
+## What's checked as it runs
+
+- A plan that Undo or Redo brings back belongs to the open orchard.
 
 ## What's only tested
 
-- Triangles that are refused as tangled really do meet. That's compared with another method, on random pairs and on every pair in a 4 by 4 grid.
-- The best possible harvest is compared with trying every plan in small orchards, and with a separate program's answers for the season. Following the hints reaches it in each of the twelve.
-- A wild orchard has plenty to pick, and no two things on one point.
-- The page: what it draws and says, the mouse, touch and keys, Undo, and saving. No test listens to the sound.
+- A link goes on giving the same orchard. Every stone, letter, fruit and molehill is pinned for the season, each day of 2027 and 2028, and 1,001 seeds. Four of those are read back from the page too (links.tests).
+- The solver finishes. Its answers are also compared with a separate program's for the season, with a model of the rules (model.tests) for 31 daily and 31 wild orchards, and with trying every plan in small ones.
+- Following the hints reaches a perfect harvest in the season, and in 20 daily and 20 wild orchards.
+- A wild orchard has plenty to pick, and no stone or molehill shares a point with anything.
+- The page opens the orchard that its address names, shows the Round's figures, and saves at the right moments. Random games are compared with the model after every step (game.tests).
+- The rest of the page: what it draws and says, the mouse, touch and keys, and two tabs at once. No test listens to the sound.
+
+The browser can still lose a best: if its storage is cleared, full or edited so that it can't be read, if it's killed just after a save, or if two tabs save within a few milliseconds.
 
 ## Where things are
 
@@ -44,9 +68,10 @@ All of it is in site/src.
 
 | For | Files |
 |-|-|
-| The rules, with no page in them | geometry, ladder, orchard, plan, harvest, hand, solver, hints, notation |
+| The rules, with no page in them | geometry, ladder, orchard, plan, harvest, hand, solver, hints, notation, round, records |
+| The longer proofs | those that end in _proofs |
 | The orchards | season, wild, puzzle |
-| The page's state | game, pointer, keys, picking, progress, sound |
+| The page's state | game, pointer, keys, progress, sound |
 | The picture | board, scenery, drawing, crew, and those that end in _picture |
 | The rest of the page | app, advice, wording, panel, scorecard, gallery, help |
 
