@@ -53,7 +53,7 @@ The proofs are about calls that return, so they don't rule out a panic or a long
 
 ## What's only tested
 
-- A link goes on giving the same orchard. Every stone, letter, fruit and molehill is pinned for the season, each day of 2027 and 2028, and 1,001 seeds. Four of those are read back from the page too (links.tests).
+- A link goes on giving the same orchard. Every stone, letter, fruit and molehill is pinned for the season, each day of 2027 and 2028, and 1,001 seeds. The stones and fruit of four of those are read back from the page too (links.tests).
 - The solver finishes. Its answers are also compared with a separate program's for the season, with a model of the rules (model.tests) for 31 daily and 31 wild orchards, and with trying every plan in small ones.
 - Following the hints reaches a perfect harvest in the season, and in 20 daily and 20 wild orchards.
 - A wild orchard has plenty to pick, and no stone or molehill shares a point with anything.

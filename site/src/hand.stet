@@ -32,6 +32,13 @@ pub fn Hand.choose(self, spot: Point, edit plan: Plan) -> Hand fails Refusal {
   claim if fails or result != :empty { identical(plan, old plan) }
   claim if @picker() is some(picker) { plan.differs_only_for(picker, old plan) }
 
+  // With a ladder to spare, a first foot is refused only if no ladder could have it.
+  claim if fails and @feet().is_empty() and plan.idle_picker() is some(picker) {
+    every second: Point {
+      every third: Point { not plan.has_room(picker, spot, second, third) }
+    }
+  }
+
   // A second foot is refused only if no third could make a ladder of it.
   claim if fails and self is :one_foot(picker, first) {
     every third: Point { not plan.has_room(picker, first, spot, third) }
@@ -62,13 +69,6 @@ pub fn Hand.choose(self, spot: Point, edit plan: Plan) -> Hand fails Refusal {
 
 // Lifts the foot that's on this spot, or else starts a spare ladder there.
 fn begin(spot: Point, plan: Plan) -> Hand fails Refusal {
-  // With a ladder to spare, a first foot is refused only if no ladder could have it.
-  claim if fails and plan.idle_picker() is some(picker) {
-    every second: Point {
-      every third: Point { not plan.has_room(picker, spot, second, third) }
-    }
-  }
-
   if plan.picker_with_foot(spot) is some(owner) and plan.ladders[owner] is some(ladder) {
     staying = ladder.feet.corners().filter(foot => foot != spot)
     return :two_feet(owner, staying[0], staying[1])
