@@ -42,3 +42,12 @@ test "hints point out a bad ladder, then two feet of a good one, and then the th
   tab.click("Hint")
   expect advice(tab) == "Those ladders can't be bettered. Send up the pickers!"
 }
+
+test "a hint doesn't blame the one ladder that's well placed" {
+  // A perfect harvest here is BCD, GHK and FIJ.
+  tab = open_quietly("/?orchard=5")
+  choose(tab, "BCD EGI HJL")
+  tab.click("Hint")
+  tab.click("Take it down")
+  expect tab.is_visible("Take down Hazel's ladder")
+}
