@@ -17,6 +17,13 @@ pub fn next_step(plan: Plan, best: Size) -> Hint {
     }
   }
 
+  // The ladder that's named is one of the fewest that have to move.
+  claim if result is :take_down(picker) {
+    any goal: Plan {
+      is_nearest_perfect(goal, plan, best) and has_to_move(plan, goal, picker)
+    }
+  }
+
   // A stance that's suggested will be accepted, and is part of a perfect harvest.
   claim if result is :stand(picker, feet) {
     plan.ladders[picker] is none
@@ -34,6 +41,22 @@ pub fn next_step(plan: Plan, best: Size) -> Hint {
   picker = plan.idle_picker() else panic("a plan that can be improved has a spare ladder")
   ladder = finished.ladders[picker] else panic("the first spare ladder is put up first")
   :stand(picker, ladder.feet)
+}
+
+pub spec fn is_nearest_perfect(goal: Plan, plan: Plan, best: Int) -> Bool {
+  goal.orchard == plan.orchard and harvest.size_of(goal) >= best and every rival: Plan {
+    if rival.orchard == plan.orchard and harvest.size_of(rival) >= best {
+      move_count(plan, goal) <= move_count(plan, rival)
+    }
+  }
+}
+
+pub spec fn move_count(plan: Plan, goal: Plan) -> Int {
+  range_list(0, plan.ladders.size).count(picker => has_to_move(plan, goal, picker))
+}
+
+pub spec fn has_to_move(plan: Plan, goal: Plan, picker: Int) -> Bool {
+  plan.ladders[picker] is not none and goal.ladders[picker] != plan.ladders[picker]
 }
 
 // The picker whose ladder it would help most to move.
