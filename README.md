@@ -37,7 +37,7 @@ A harvest counts once it has finished or been skipped, so changing a ladder or l
 - No orchard has two fruit on one point, whatever its map or seed (orchard.stet).
 - The harvest is exactly the fruit of the crop that's over a tall enough ladder, each taken once. A basket has exactly what its own ladder reaches, and the baskets together are the harvest (harvest.stet).
 - The best possible harvest is just that: some plan picks it, and no plan picks more (solver.stet, solver_proofs.stet). Stars follow the shares above (harvest.stet), so a finished harvest has three just when no plan picks more (round.stet).
-- Given that best, each hint is true. It says "ready" just when the plan reaches it, and asks for a ladder to be moved only if one has to be. A stance that it suggests is allowed, and part of a perfect plan (hints.stet). That the hints get there in a few steps is only tested.
+- Given that best, each hint is true. It says "ready" just when the plan reaches it, and asks for a ladder to be moved only if one has to be. The one that it names is among the fewest that have to move. A stance that it suggests is allowed, and part of a perfect plan (hints.stet). That the hints get there in a few steps is only tested.
 
 **The page's state**
 

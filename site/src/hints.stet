@@ -37,7 +37,7 @@ pub fn next_step(plan: Plan, best: Size) -> Hint {
 
   if harvest.picked(plan).size >= best { return :ready }
   finished = solver.completed(plan)
-  if harvest.picked(finished).size < best { return :take_down(worst_placed(plan)) }
+  if harvest.picked(finished).size < best { return :take_down(misplaced(plan, best)) }
   picker = plan.idle_picker() else panic("a plan that can be improved has a spare ladder")
   ladder = finished.ladders[picker] else panic("the first spare ladder is put up first")
   :stand(picker, ladder.feet)
@@ -59,15 +59,65 @@ pub spec fn has_to_move(plan: Plan, goal: Plan, picker: Int) -> Bool {
   plan.ladders[picker] is not none and goal.ladders[picker] != plan.ladders[picker]
 }
 
-// The picker whose ladder it would help most to move.
-fn worst_placed(plan: Plan) -> Picker {
-  pickers = List.filled_by(plan.ladders.size, i => i).filter(i => plan.ladders[i] is not none)
-  pickers.max_by(picker => best_after_moving(plan, picker))
-    else panic("an empty plan can always be made perfect")
+fn misplaced(plan: Plan, best: Size) -> Picker {
+  claim result < plan.ladders.size
+  claim any goal: Plan {
+    is_nearest_perfect(goal, plan, best) and has_to_move(plan, goal, result)
+  }
+
+  goal = nearest_perfect(plan, best, plan, 0) else panic("an empty plan can always be made perfect")
+  prove is_nearest_perfect(goal, plan, best)
+  moves(plan, goal).first() else panic("a plan that can't be made perfect has a ladder to move")
 }
 
-fn best_after_moving(plan: Plan, picker: Picker) -> Int {
-  var trial = copy plan
-  trial.take_down(picker)
-  harvest.picked(solver.completed(trial)).size
+// Tries both keeping and moving each ladder from this picker's on. `kept` is the plan without those
+// of the earlier ladders that are to move. Returns none if the rest leave no perfect harvest.
+fn nearest_perfect(plan: Plan, best: Size, kept: Plan, picker: Picker) -> Plan? {
+  proved require kept.orchard == plan.orchard and picker <= plan.ladders.size
+  proved require every later in picker..plan.ladders.size {
+    kept.ladders[later] == plan.ladders[later]
+  }
+
+  claim if result is some(goal) {
+    goal.orchard == plan.orchard and harvest.size_of(goal) >= best
+  }
+
+  claim every rival: Plan {
+    if rival.orchard == plan.orchard
+        and harvest.size_of(rival) >= best
+        and keeps_same(kept, rival, plan, picker) {
+      result is some(goal) and move_count(plan, goal) <= move_count(plan, rival)
+    }
+  }
+
+  if picker == plan.ladders.size {
+    goal = solver.completed(copy kept)
+    return if harvest.picked(goal).size >= best { goal } else { none }
+  }
+
+  keeping = nearest_perfect(plan, best, kept, picker + 1)
+  if plan.ladders[picker] is none { return keeping }
+  var fewer = copy kept
+  fewer.take_down(picker)
+  moving = nearest_perfect(plan, best, fewer, picker + 1) else return keeping
+  if keeping is some(goal) and moves(plan, goal).size <= moves(plan, moving).size {
+    goal
+  } else {
+    moving
+  }
+}
+
+// Of the plan's first `count` ladders, `kept` has just those that the rival leaves where they are.
+spec fn keeps_same(kept: Plan, rival: Plan, plan: Plan, count: Int) -> Bool {
+  every picker in 0..count {
+    kept.ladders[picker]
+      == if has_to_move(plan, rival, picker) { none } else { plan.ladders[picker] }
+  }
+}
+
+fn moves(plan: Plan, goal: Plan) -> List<Int> {
+  claim result.size == move_count(plan, goal)
+
+  pickers = List.filled_by(plan.ladders.size, i => i)
+  pickers.filter(i => plan.ladders[i] is not none and goal.ladders[i] != plan.ladders[i])
 }
