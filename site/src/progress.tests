@@ -57,3 +57,12 @@ test "progress that an earlier version saved is read, and kept through the next 
   tab.click("Orchards")
   expect tab.is_visible("5 of 36 stars")
 }
+
+test "a move in a tab that was left open keeps the ladders that were stood in another" {
+  (busy, idle) = (open_quietly("/?orchard=4"), open_quietly("/?orchard=4"))
+  choose(busy, "ADH GIJ")
+  busy.close()
+  choose(idle, "CEF")
+  idle.reload()
+  expect crew_counts(idle) == ["6", "11", "6"]
+}
