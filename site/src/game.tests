@@ -43,11 +43,26 @@ data Notebook {
   phase: round.Phase = :planning,
 }
 
-fn Notebook.set_ladder(edit self, picker: Picker, feet: Feet?) {
+fn Notebook.begin_move(edit self) {
   @earlier.push(@open.ladders)
   @later = []
-  @open.ladders[picker] = feet
   @phase = :planning
+}
+
+fn Notebook.set_ladder(edit self, picker: Picker, feet: Feet?) {
+  @begin_move()
+  @open.ladders[picker] = feet
+}
+
+// What another tab did to an orchard holds here too, and a move there is one more step to undo.
+fn Notebook.hear_of(edit self, plot: Plot) {
+  if plot.name == @other.name {
+    @other = plot
+    return
+  }
+
+  if plot.ladders != @open.ladders { @begin_move() }
+  @open = plot
 }
 
 fn Notebook.finish_harvest(edit self) {
@@ -133,5 +148,23 @@ test "what's shown and saved follows the ladders through any game" with test_tab
   for _ in 0..80 {
     notebook.play(steps[rng.below(steps.size)], tab, edit rng)
     notebook.check(tab)
+  }
+}
+
+test "two tabs play one game, however they take turns" with test_tabs {
+  set_time_limit(120s)
+  var rng = random.new(each(0..4))
+  start = Notebook { open: Plot("4", "Plum High"), other: Plot("2", "Elbow Room") }
+  var notebooks = [start, start]
+  tabs = [open_quietly("/?orchard=4"), open_quietly("/?orchard=4")]
+  for turn in 0..12 {
+    (busy, idle) = (turn % 2, 1 - turn % 2)
+
+    // The tabs share a clock, so a turn ends with no harvest under way.
+    for step in List.filled_by(3, _ => steps[rng.below(steps.size)]) + [Step.skip] {
+      notebooks[busy].play(step, tabs[busy], edit rng)
+      notebooks[idle].hear_of(copy notebooks[busy].open)
+      for i, tab in tabs { notebooks[i].check(tab) }
+    }
   }
 }
