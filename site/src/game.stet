@@ -4,6 +4,7 @@ import extra/undo
 import ./geometry { Point }
 import ./hand { Hand }
 import ./hints { Hint }
+import ./notation
 import ./plan { Picker, Plan, Refusal }
 import ./progress
 import ./puzzle { LevelNumber, Puzzle }
@@ -65,6 +66,17 @@ task follow_address {
   @history.clear()
   let_go()
   if @addressed is none { router.replace(@puzzle.address()) }
+}
+
+// Another tab's move is made here too, or the next save from this one would erase it.
+task follow_saved_ladders {
+  restart on progress.record_of(@puzzle).ladders
+
+  saved = notation.restore(@plan.orchard, progress.record_of(@puzzle).ladders)
+  if saved == @plan { return }
+  let_go()
+  @history.record(@plan)
+  @round.set_plan(saved)
 }
 
 // After the season's last orchard, there's always another wild one.

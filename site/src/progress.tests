@@ -1,5 +1,5 @@
 import test_tabs { wait }
-import ./playing { choose, crew_counts, harvest_now, open_quietly }
+import ./playing { choose, crew_counts, harvest_now, held_spots, open_quietly, tally }
 
 with test_tabs
 
@@ -20,14 +20,26 @@ test "each orchard keeps its own ladders, as Undo and Redo last left them" {
 test "a worse harvest doesn't replace the best, even from another tab that ends later" {
   (better, worse) = (open_quietly("/?orchard=4"), open_quietly("/?orchard=4"))
   choose(better, "ADH GIJ")
-  choose(worse, "ADH")
-  worse.click("Send up the pickers")
   harvest_now(better)
+  worse.click("Take down Rowan's ladder")
+  worse.click("Send up the pickers")
   wait(10s)
+  expect tally(worse)[0] == "6 of 23 picked"
   better.reload()
   expect better.is_visible("Your best: 17") and worse.is_visible("Your best: 17")
   worse.click("Orchards")
   expect worse.is_visible("1 of 36 stars")
+}
+
+test "nor does it replace a best that was saved while it played, unheard" {
+  tab = open_quietly("/?orchard=4")
+  choose(tab, "ADH")
+  tab.click("Send up the pickers")
+  better = `{"by_key":{"4":{"ladders":["ADH","GIJ"],"best":17,"stars":1}}}`
+  tab.store(:local, "orchards", better, is_heard: false)
+  wait(10s)
+  tab.reload()
+  expect tab.is_visible("Your best: 17") and crew_counts(tab) == ["6", "11"]
 }
 
 test "an address that names no orchard opens the first that has no star" {
@@ -65,4 +77,13 @@ test "a move in a tab that was left open keeps the ladders that were stood in an
   choose(idle, "CEF")
   idle.reload()
   expect crew_counts(idle) == ["6", "11", "6"]
+}
+
+test "a hidden tab follows another's move, and drops the feet in hand" {
+  tab = open_quietly("/?orchard=4")
+  choose(tab, "CE")
+  tab.hide()
+  tab.store(:local, "orchards", `{"by_key":{"4":{"ladders":["ADH","GIJ"]}}}`)
+  tab.show()
+  expect crew_counts(tab) == ["6", "11"] and held_spots(tab).is_empty()
 }
