@@ -87,3 +87,12 @@ test "a hidden tab follows another's move, and drops the feet in hand" {
   tab.show()
   expect crew_counts(tab) == ["6", "11"] and held_spots(tab).is_empty()
 }
+
+test "one orchard's damaged record doesn't take the stars of another" {
+  tab = open_quietly("/")
+  tab.store(:local, "orchards", `{"by_key":{"4":{"best":19,"stars":2},"5":{"stars":4}}}`)
+  choose(tab, "ADE")
+  tab.reload()
+  tab.click("Orchards")
+  expect tab.is_visible("2 of 36 stars")
+}
