@@ -96,3 +96,29 @@ test "one orchard's damaged record doesn't take the stars of another" {
   tab.click("Orchards")
   expect tab.is_visible("2 of 36 stars")
 }
+
+test "whichever record is damaged, and however, the rest last through a save" {
+  damaged = each(0..3)
+  damage = each(
+    "null",
+    "[]",
+    `{"best":-1}`,
+    `{"best":1e99}`,
+    `{"stars":"2"}`,
+    `{"ladders":"ADH"}`,
+    `{"ladders":[7]}`,
+  )
+  sound_records = [2, 3, 4].map(number => {
+    `"N":{"ladders":["ABD"],"best":1N,"stars":1}`.replace("N", "{number}")
+  })
+
+  var entries = copy sound_records
+  entries[damaged] = "\"{damaged + 2}\":{damage}"
+  tab = open_quietly("/")
+  tab.store(:local, "orchards", `{"by_key":{` + entries.join(",") + `}}`)
+  tab.reload()
+  choose(tab, "ADE")
+
+  stored = tab.stored(:local, "orchards") else panic("the ladder was saved")
+  for i, record in sound_records { expect stored.contains(record) == (i != damaged) }
+}
