@@ -60,7 +60,7 @@ The proofs are about calls that return, so they don't rule out a panic or a long
 - The page opens the orchard that its address names, shows the Round's figures, and saves at the right moments. Random games are compared with the model after every step (game.tests).
 - The rest of the page: what it draws and says, the mouse, touch and keys, and two tabs at once. No test listens to the sound.
 
-The browser can still lose a best: if its storage is cleared, full or edited so that it can't be read, if it's killed just after a save, or if two tabs save within a few milliseconds.
+The browser can still lose a best: if its storage is cleared or full, if it's killed just after a save, or if two tabs save within a few milliseconds. A damaged record costs only its own orchard, but if the saved text is no longer a JSON map of records, they all start afresh. Either way the old text is set aside in storage, as `orchards.replaced` or `orchards.unread`.
 
 ## Where things are
 

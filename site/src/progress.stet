@@ -4,7 +4,7 @@ import ./puzzle { Puzzle, season_puzzles }
 import ./records { Record, Records }
 import ./round { Round }
 
-live saved = storage.slot("orchards", Records())
+live saved = storage.slot("orchards", Records(), from_text: records.read_saved)
 
 pub live season_stars = season_puzzles().sum(puzzle => record_of(puzzle).stars)
 

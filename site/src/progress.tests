@@ -95,6 +95,9 @@ test "one orchard's damaged record doesn't take the stars of another" {
   tab.reload()
   tab.click("Orchards")
   expect tab.is_visible("2 of 36 stars")
+
+  // The damaged text is set aside, for anyone who wants to mend it.
+  expect tab.stored(:local, "orchards.replaced")?.contains(`"5":{"stars":4}`) == true
 }
 
 test "whichever record is damaged, and however, the rest last through a save" {

@@ -15,9 +15,21 @@ pub type Records { by_key: Map<Text, Record> = Map() }
     }
   }
 
-pub Records is Json
+pub Records is Json { is_saved = true }
 
 pub fn Records.new() -> Records { Records {} }
+
+data UnreadRecords is Json { by_key: Map<Text, json.RawJson> = Map() }
+
+// If a record is damaged, the others are read one by one, so that they aren't lost with it.
+pub fn read_saved(text: Str) -> Records? {
+  if json.try_decode<Records>(text) is some(whole) { return whole }
+
+  unread = try json.try_decode<UnreadRecords>(text)
+  var by_key = Map<Text, Record>()
+  for key, raw in unread.by_key { by_key[key] = json.try_decode<Record>(raw.text()) else continue }
+  Records { by_key }
+}
 
 pub fn Records.at(self, key: Str) -> Record { @by_key.get(key) else Record {} }
 
