@@ -39,3 +39,13 @@ test "letters do nothing while the rules are open" {
   tab.click("Back to the orchard")
   expect held_spots(tab).is_empty() and tab.count(css("dialog")) == 0
 }
+
+test "a letter that's refused doesn't cost the harvest" {
+  tab = open_quietly("/")
+  for key in ["a", "d", "e", "ctrl+enter"] { tab.press(key) }
+  wait(3300ms)
+  expect tally(tab)[0] == "16 of 16 picked" and tab.is_visible("Skip")
+  tab.press("b")
+  wait(10s)
+  expect tab.is_visible("Your best: 16")
+}
