@@ -1,5 +1,5 @@
 import test_tabs { css, wait }
-import ./playing { crew_counts, held_spots, open_quietly, tally }
+import ./playing { choose, crew_counts, held_spots, open_quietly, tally }
 
 with test_tabs
 
@@ -48,4 +48,17 @@ test "a letter that's refused doesn't cost the harvest" {
   tab.press("b")
   wait(10s)
   expect tab.is_visible("Your best: 16")
+}
+
+test "Escape aside, a key calls off a harvest just when it takes a foot in hand" {
+  ladders = each("ADH GIJ CEF", "ADH")
+  key = each("a", "b", "k", "z", "?", "backspace", "ctrl+enter", "ctrl+z", "ctrl+shift+z")
+  tab = open_quietly("/?orchard=4")
+  choose(tab, ladders)
+  tab.reload()  // Now there's nothing to undo.
+  tab.press("ctrl+enter")
+  tab.press(key)
+  wait(10s)
+  expect tab.has_text(css(".caption"), "Your best") == held_spots(tab).is_empty()
+  expect tab.count(css(".advice.refused")) == 0
 }

@@ -87,3 +87,13 @@ test "a foot can't go on the grass, and the feet in hand are kept" {
   expect advice(tab) == "The moles have been under there. A foot needs a lettered stone."
   expect held_spots(tab) == ["A"]
 }
+
+test "a press on the grass doesn't call off a harvest that began before it ended" {
+  tab = open_tab("/")
+  choose(tab, "ADE")
+  point_at(tab, each(0.5, 6.5), 4.5)
+  tab.pointer_down()
+  tab.press("ctrl+enter")
+  tab.pointer_up()
+  expect advice(tab) == "Up they go…"
+}
