@@ -21,7 +21,7 @@ It's written in Stet, whose pages are experimental, and has been tried only in C
 
 The brief leaves two things open. Here a stance's width is its longest side, and not its area. And triangles that only touch count as overlapping, since an edge belongs to its triangle, as it does for fruit.
 
-A harvest counts once it has finished or been skipped, so changing a ladder or leaving the orchard calls it off. If one orchard is open in two tabs, each follows the other's moves, and can undo them.
+A harvest counts once it has finished or been skipped, so Escape, starting to change a ladder or leaving the orchard calls it off. Hint is off until then. If one orchard is open in two tabs, each follows the other's moves, and can undo them.
 
 ## What's proved
 

@@ -33,6 +33,7 @@ pub var notice: Notice? = none
 pub var history = undo.History<Plan>.new(max_steps: 200)
 
 pub live can_harvest = @phase == :planning and @plan.standing_count() > 0
+pub live can_hint = @phase != :picking
 pub live is_perfect = @round.is_perfect()
 
 fn wanted_puzzle() -> Puzzle {
@@ -120,6 +121,7 @@ fn call_off_harvest() {
 }
 
 pub fn choose(spot: Point) {
+  if @phase == :picking and @hand.foresee(spot, @plan) is :refused(_) { return }
   call_off_harvest()
   var next = copy @plan
   @hand = @hand.choose(spot, edit next) catch reason { return refuse(reason) }
@@ -131,7 +133,7 @@ pub fn choose(spot: Point) {
 pub fn refuse(reason: Refusal) { @notice = :refused(reason) }
 
 pub fn ask_for_hint() {
-  if @notice is some(:third_foot(_)) { return }
+  if not @can_hint or @notice is some(:third_foot(_)) { return }
   if @notice is some(:hint(:stand(_, feet))) {
     @notice = :third_foot(feet.c)
     return
@@ -155,6 +157,10 @@ pub fn select(picker: Picker) {
 // Drops whatever is going on, be it a half-made ladder or a harvest.
 pub fn let_go() {
   call_off_harvest()
+  empty_hand()
+}
+
+fn empty_hand() {
   @hand = :empty
   @notice = none
 }
@@ -175,13 +181,13 @@ pub fn clear() {
 }
 
 pub fn undo_change() {
-  let_go()
+  empty_hand()
   var earlier = copy @plan
   if @history.undo(edit earlier) { keep_plan(earlier) }
 }
 
 pub fn redo_change() {
-  let_go()
+  empty_hand()
   var later = copy @plan
   if @history.redo(edit later) { keep_plan(later) }
 }
@@ -193,6 +199,7 @@ fn change_plan(next: Plan) {
 }
 
 fn keep_plan(next: Plan) {
+  play_harvest.stop()
   @round.set_plan(next)
   progress.save_ladders(@round)
 }

@@ -41,7 +41,7 @@ view Tools() {
     <button class="ghost small" disabled={game.plan.standing_count() == 0} on.click={game.clear()}>
       <Icon name={icons.eraser}/>"Clear"
     </button>
-    <button class="ghost small" on.click={game.ask_for_hint()}>
+    <button class="ghost small" disabled={not game.can_hint} on.click={game.ask_for_hint()}>
       <Icon name={icons.lightbulb}/>"Hint"
     </button>
   </div>

@@ -61,6 +61,7 @@ pub fn up(event: PointerEvent) {
 }
 
 fn release(ended: Press) {
+  if game.phase == :picking { return }
   if game.hand.feet().is_empty() {
     // If the press had to do with a spot, that was refused, or the player has let go since.
     if ended.grabbed is none and @target is none { tap_ground() }
