@@ -62,3 +62,9 @@ test "Escape aside, a key calls off a harvest just when it takes a foot in hand"
   expect tab.has_text(css(".caption"), "Your best") == held_spots(tab).is_empty()
   expect tab.count(css(".advice.refused")) == 0
 }
+
+test "a stone's letter can be typed as the capital that it shows" {
+  tab = open_quietly("/")
+  tab.press("shift+a")
+  expect held_spots(tab) == ["A"]
+}
