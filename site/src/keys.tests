@@ -68,3 +68,13 @@ test "a stone's letter can be typed as the capital that it shows" {
   tab.press("shift+a")
   expect held_spots(tab) == ["A"]
 }
+
+test "every stone of the largest orchard answers to its own letter, in either case" {
+  tab = open_quietly("/?orchard=12")
+  modifier = each("", "shift+")
+  for letter in tab.texts(css(".spot")) {
+    tab.press("{modifier}{letter.lower_ascii()}")
+    expect held_spots(tab) == [letter]
+    tab.press("escape")
+  }
+}
