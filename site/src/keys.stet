@@ -15,9 +15,11 @@ pub live commands: List<Command<Action>> = [
   Command { id: Action.hint, label: "Hint", keys: "?" },
 ]
 
-live letter_commands = game.plan.orchard.spots.map(spot => {
+live letter_commands = game.plan.orchard.spots.flat_map(spot => {
   letter = game.plan.orchard.letter_of(spot)
-  Command { id: Action.choose(spot), label: letter, keys: letter.lower_ascii() }
+  ["", "shift+"].map(modifier => {
+    Command { id: Action.choose(spot), label: letter, keys: "{modifier}{letter.lower_ascii()}" }
+  })
 })
 
 var listener = shortcuts.Listener()
