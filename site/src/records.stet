@@ -27,7 +27,10 @@ pub fn read_saved(text: Str) -> Records? {
 
   unread = try json.try_decode<UnreadRecords>(text)
   var by_key = Map<Text, Record>()
-  for key, raw in unread.by_key { by_key[key] = json.try_decode<Record>(raw.text()) else continue }
+  for key, raw in unread.by_key {
+    by_key[key] = json.try_decode<Record>(raw.text()) else continue
+  }
+
   Records { by_key }
 }
 
