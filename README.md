@@ -29,7 +29,8 @@ A harvest counts once it has finished or been skipped, so Escape, starting to ch
 
 - Every plan has one ladder at most for each picker, and keeps rules 1 and 3. A stance is accepted just when it's on firm spots, not in a line, not too wide and apart from the others. A refused one changes nothing, and moving one ladder never moves another (plan.stet).
 - A stance that's refused as tangled, or for a taken foot, really meets the ladder that it blames (plan.stet). With a ladder to spare, a first or second foot is refused only if no stance could be made of it (hand.stet). Which reason is given for any other refusal is only tested.
-- A ladder's height follows rule 2, so a wider one is never taller (ladder.stet).
+- A first choice of stone starts a spare ladder or lifts the foot that's there, so a new ladder never replaces a standing one (hand.stet).
+- A ladder's height and the kinds of fruit that it reaches follow rule 2, so a wider one is never taller (ladder.stet).
 - "Inside or on" means just what it should: the point is a weighted average of the corners. Triangles are called apart just when they share no ground, even at fractions of a pace (geometry_proofs.stet, tangle_proofs.stet).
 
 **The harvest**

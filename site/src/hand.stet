@@ -32,6 +32,20 @@ pub fn Hand.choose(self, spot: Point, edit plan: Plan) -> Hand fails Refusal {
   claim if fails or result != :empty { identical(plan, old plan) }
   claim if @picker() is some(picker) { plan.differs_only_for(picker, old plan) }
 
+  // A first choice starts a spare ladder or lifts the foot that's there, so a new ladder never
+  // takes the place of one that's standing.
+  claim if self is not :two_feet(_, _, _) { identical(plan, old plan) }
+  claim if succeeds and @feet().is_empty() {
+    match result {
+      :one_foot(picker, first) => first == spot and plan.ladders[picker] is none
+      :two_feet(picker, first, second) => plan.ladders[picker] is some(ladder)
+        and is_permutation(ladder.feet.corners(), [first, second, spot])
+      else => false
+    }
+  }
+
+  claim if succeeds and not @feet().is_empty() and result != :empty { result.picker() == @picker() }
+
   // With a ladder to spare, a first foot is refused only if no ladder could have it.
   claim if fails and @feet().is_empty() and plan.idle_picker() is some(picker) {
     every second: Point {

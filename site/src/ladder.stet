@@ -43,6 +43,17 @@ pub proof fn height_follows_spread(ladder: Ladder) {
   claim ladder.meters() == if spread <= 5 * 5 { 4 } else if spread <= 7 * 7 { 3 } else { 2 }
 }
 
+pub proof fn reach_follows_spread(ladder: Ladder, fruit: Fruit) {
+  spec widest = match fruit.kind {
+    :apple => 10
+    :pear => 7
+    :plum => 5
+  }
+
+  claim ladder.reaches(fruit)
+    == (ladder.feet.contains(fruit.at) and ladder.feet.longest_edge_squared() <= widest * widest)
+}
+
 pub proof fn wider_is_never_taller(narrow: Ladder, wide: Ladder) {
   require narrow.feet.longest_edge_squared() <= wide.feet.longest_edge_squared()
   claim wide.meters() <= narrow.meters()
