@@ -23,6 +23,12 @@ The brief leaves two things open. Here a stance's width is its longest side, and
 
 A harvest counts once it has finished or been skipped, so Escape, starting to change a ladder or leaving the orchard calls it off. Hint is off until then. If one orchard is open in two tabs, each follows the other's moves, and can undo them.
 
+## Questions for the owner
+
+- Should a harvest count when it's cut short? It doesn't, even if the last fruit is already in its basket. The ladders are kept, so it can be sent again. It could count as soon as the pickers are sent.
+- Should the ladders of the best harvest be kept too? Only its count and stars are, beside the ladders as they were last left. Undo doesn't outlast a reload or a change of orchard.
+- May ladders touch, if they share no foot? They can't now. Allowing it would change no best harvest in the season.
+
 ## What's proved
 
 **Ladders**
@@ -38,12 +44,12 @@ A harvest counts once it has finished or been skipped, so Escape, starting to ch
 - No orchard has two fruit on one point, whatever its map or seed (orchard.stet).
 - The harvest is exactly the fruit of the crop that's over a tall enough ladder, each taken once. A basket has exactly what its own ladder reaches, and the baskets together are the harvest (harvest.stet).
 - The best possible harvest is just that: some plan picks it, and no plan picks more (solver.stet, solver_proofs.stet). Stars follow the shares above (harvest.stet), so a finished harvest has three just when no plan picks more (round.stet).
-- Given that best, each hint is true. It says "ready" just when the plan reaches it, and asks for a ladder to be moved only if one has to be. The one that it names is among the fewest that have to move. A stance that it suggests is allowed, and part of a perfect plan (hints.stet). That the hints get there in a few steps is only tested.
+- Given that best, each hint is true. It says "ready" just when the plan reaches it, and asks for a ladder to be moved only if one has to be. The one that it names is among the fewest that have to move. A stance that it suggests is allowed, and part of a perfect plan (hints.stet). That the page passes in the right best, and that the hints get there in a few steps, is only tested.
 
 **The page's state**
 
 - The page keeps one Round, whose ladders and best possible harvest are those of its orchard. Its count is never more than the harvest of the ladders now standing, and is exactly that once the pickers finish. Changing the ladders calls the harvest off (round.stet).
-- Saving a finished round raises its orchard's best and stars to those of its harvest. No save lowers a best, takes a star away or touches another orchard's record (records.stet). The compiler checks that only the two saves in progress.stet and the sound switch write to storage (app.stet).
+- Saving a finished round raises its orchard's best and stars to those of its harvest. No save lowers a best, takes a star away or touches another orchard's record (records.stet). The compiler checks that only the two saves in progress.stet and the sound switch write to a storage slot (app.stet). That those two do nothing else to the records is only tested.
 - Ladders that are written down read back as the same plan (notation.stet). An orchard's key reads back as that orchard, so no two share a record (puzzle.stet).
 
 The proofs are about calls that return, so they don't rule out a panic or a long wait. They stop at the Round and the records, and don't cover the views, the handlers or the browser's storage.
@@ -58,8 +64,9 @@ The proofs are about calls that return, so they don't rule out a panic or a long
 - The solver finishes. Its answers are also compared with a separate program's for the season, with a model of the rules (model.tests) for 31 daily and 31 wild orchards, and with trying every plan in small ones.
 - Following the hints reaches a perfect harvest in the season, and in 20 daily and 20 wild orchards.
 - A wild orchard has plenty to pick, and no stone or molehill shares a point with anything.
-- The page opens the orchard that its address names, shows the Round's figures, and saves at the right moments. Random games are compared with the model after every step (game.tests).
-- The rest of the page: what it draws and says, the mouse, touch and keys, and two tabs at once. No test listens to the sound.
+- The page opens the orchard that its address names, shows the Round's figures, and saves at the right moments. Random games, in one tab and in two, are compared with the model after every step (game.tests).
+- The saved records are read back, even beside a damaged one.
+- The rest of the page: what it draws and says, the mouse, touch and keys, and which of them call off a harvest. No test listens to the sound.
 
 The browser can still lose a best: if its storage is cleared or full, if it's killed just after a save, or if two tabs save within a few milliseconds. A damaged record costs only its own orchard, but if the saved text is no longer a JSON map of records, they all start afresh. Either way the old text is set aside in storage, as `orchards.replaced` or `orchards.unread`.
 

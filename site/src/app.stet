@@ -13,7 +13,8 @@ import ./sound
 
 const config = site.Config { base: "./" }
 
-// Nothing goes around these, so the claims in records.stet cover all the progress that's saved.
+// Nothing goes around these. The two saves must change the records only by the methods of Records,
+// since no claim stops them from replacing the whole value.
 claim never uses Storage.set except [progress.save_ladders, progress.save_harvest, sound.toggle]
 
 var shows_gallery = false
