@@ -1,6 +1,6 @@
 # Three Legs in the Orchard
 
-A puzzle of triangles, in a web page. You see an orchard from above, and stand a few three-legged ladders on its stones. Then the pickers climb, and their baskets show how much of the crop you covered. There's a season of twelve orchards, a new one each day, and as many wild ones as you like, each with an address to send to a friend.
+A puzzle of triangles, in a web page. You see an orchard from above, and stand a few three-legged ladders on its stones. Then the pickers climb, and their baskets show how much of the crop you covered. There's a season of twelve orchards, three trails of 200 each, a new one each day, and as many wild ones as you like, each with an address to send to a friend.
 
 Choose three stones to stand a ladder: click or tap them, drag between them, or type their letters. Drag a foot to move it, and press **Send up the pickers** when you're ready. Half of the best possible harvest earns a star, four fifths earns two, and all of it earns three. **Hint** builds on the ladders that you've placed. Your ladders and best harvests are kept in the browser.
 
@@ -19,15 +19,25 @@ It's written in Stet, whose pages are experimental, and has been tried only in C
 4. A fruit is picked just when it's inside or on the triangle of a ladder that's tall enough, and it counts once.
 5. Feet and fruit are on a grid, and all of this is worked out in whole numbers.
 
-The brief leaves two things open. Here a stance's width is its longest side, and not its area. And triangles that only touch count as overlapping, since an edge belongs to its triangle, as it does for fruit.
+A stance's width is its longest side, and not its area. Triangles that only touch count as overlapping, since an edge belongs to its triangle, as it does for fruit.
 
-A harvest counts once it has finished or been skipped, so Escape, starting to change a ladder or leaving the orchard calls it off. Hint is off until then. If one orchard is open in two tabs, each follows the other's moves, and can undo them.
+The fruit that's in reach is totaled as you plan, but earns nothing until the harvest. A harvest counts once it has finished or been skipped, so Escape, starting to change a ladder or leaving the orchard calls it off. Hint is off until then. The best harvest's count and stars are kept, but not its ladders. If one orchard is open in two tabs, each follows the other's moves, and can undo them.
 
-## Questions for the owner
+## Grades and trails
 
-- Should a harvest count when it's cut short? It doesn't, even if the last fruit is already in its basket. The ladders are kept, so it can be sent again. It could count as soon as the pickers are sent.
-- Should the ladders of the best harvest be kept too? Only its count and stars are, beside the ladders as they were last left. Undo doesn't outlast a reload or a change of orchard.
-- May ladders touch, if they share no foot? They can't now. Allowing it would change no best harvest in the season.
+A *grab* starts with no ladders and stands them one at a time, each at an allowed stance that picks the most, until the ladders or the stances run out. Where stances tie, every choice counts, and the best of all the grabs decides. An orchard is **Gentle** if that grab would earn three stars, **Tricky** if two, and **Knotty** otherwise. Daily and wild orchards show their grade beside their caption, and the season shows none.
+
+Each grade has a trail of 200 orchards, from `?orchard=gentle-1` to `?orchard=knotty-200`, and none is locked. Gentle ones have three ladders, Tricky four and Knotty five. Each keeps these promises:
+
+- It has its trail's grade.
+- Every ladder is needed: with one fewer, the best possible harvest is smaller.
+- Each fruit can be picked from some stance.
+- The crop has at least 24 fruit, with all three kinds, and the best possible harvest is at least three quarters of it.
+- No other trail orchard has the same crop.
+
+The Orchards dialog shows each trail's stars, which aren't counted in the season's 36, and can list all of its orchards. **Continue** opens the lowest-numbered one with no star, or else the lowest with fewer than three, or else number 1. **Next orchard** goes through the season, then the Gentle, Tricky and Knotty trails, and then to wild orchards.
+
+Every link, old or new, always gives the same orchard.
 
 ## What's proved
 
