@@ -49,19 +49,23 @@ pub fn fruit_count(orchard: Orchard, feet: Feet) -> Int {
   })
 }
 
-// Tries every set of ladders that each pick something, with no ordering and no bound.
-pub fn best_count(orchard: Orchard) -> Int {
+// Every ladder that can stand, with how much it picks.
+fn all_ladders(orchard: Orchard) -> List<(Feet, Int)> {
   var ladders = List<(Feet, Int)>()
   for i, a in orchard.spots {
     for j, b in orchard.spots[..i] {
       for c in orchard.spots[..j] {
-        count = fruit_count(orchard, [a, b, c])
-        if can_stand([a, b, c]) and count > 0 { ladders.push(([a, b, c], count)) }
+        if can_stand([a, b, c]) { ladders.push(([a, b, c], fruit_count(orchard, [a, b, c]))) }
       }
     }
   }
 
-  best_of(ladders, orchard.ladder_count)
+  ladders
+}
+
+// Tries every set of ladders that each pick something, with no ordering and no bound.
+pub fn best_count(orchard: Orchard) -> Int {
+  best_of(all_ladders(orchard).filter(ladder => ladder.1 > 0), orchard.ladder_count)
 }
 
 fn best_of(ladders: [(Feet, Int)], spare: Int) -> Int {
@@ -73,4 +77,22 @@ fn best_of(ladders: [(Feet, Int)], spare: Int) -> Int {
   }
 
   best
+}
+
+// What each grab picks. A grab goes on standing ladders even where they pick nothing.
+pub fn grabs(orchard: Orchard) -> List<Int> { grabs_of(all_ladders(orchard), orchard.ladder_count) }
+
+fn grabs_of(ladders: [(Feet, Int)], spare: Int) -> List<Int> {
+  if spare == 0 { return [0] }
+  most = ladders.map(ladder => ladder.1).max() else return [0]
+  ladders.filter(ladder => ladder.1 == most).flat_map(((feet, count)) => {
+    rest = ladders.filter(other => not tangle(feet, other.0))
+    grabs_of(rest, spare - 1).map(later => count + later)
+  })
+}
+
+pub fn grade(orchard: Orchard, best: Int) -> Text {
+  counts = grabs(orchard)
+  if counts.has(best) { return "Gentle" }
+  if counts.any(count => count * 100 / best >= 80) { "Tricky" } else { "Knotty" }
 }

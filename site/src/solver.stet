@@ -6,6 +6,7 @@ import ./orchard { Orchard, Spots }
 import ./plan { Picker, Plan, is_on_firm_ground }
 
 part solver_proofs
+part grab
 
 // The positions of three spots in an orchard's list.
 type Triple = (Int, Int, Int)
