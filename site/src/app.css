@@ -21,7 +21,7 @@ main {
 .play-area { grid-area: field; }
 .title { grid-area: title; }
 .title p { margin: 0; color: var(--muted-foreground); line-height: 1.35; }
-.caption { display: flex; justify-content: space-between; font-size: 0.8rem; font-weight: 600; }
+.caption { display: flex; align-items: baseline; gap: 0.5rem; font-size: 0.8rem; font-weight: 600; }
 .caption span { color: var(--primary-text); }
 h2 { margin: 0 0 0.2rem; font-size: 1.9rem; line-height: 1.15; }
 

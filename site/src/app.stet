@@ -60,7 +60,8 @@ view OrchardTitle() {
   <div class="title">
     <p class="caption">
       <span>{game.puzzle.caption()}</span>
-      if @best > 0 { <span>"Your best: {@best}"</span> }
+      if game.round.grade is some(grade) { <b class="badge grade">{grade.title}</b> }
+      if @best > 0 { <span class="end">"Your best: {@best}"</span> }
     </p>
     <h2>{game.level.name}</h2>
     <p>{game.level.note}</p>

@@ -34,3 +34,20 @@ test "random use never breaks the page" {
   choose(tab, "ADE")
   tab.run_random_steps(80)
 }
+
+test "a daily or wild orchard shows its grade beside its caption, and the season shows none" {
+  (key, caption) = each(
+    ("wild-4", "Seed 4, Gentle"),
+    ("2027-01-08", "2027-01-08, Tricky"),
+    ("wild-3", "Seed 3, Knotty"),
+    ("5", "Orchard 5 of 12"),
+  )
+  tab = open_quietly("/?orchard={key}")
+  expect tab.texts(css(".caption > *")).join(", ") == caption
+}
+
+test "How to play explains each grade" {
+  tab = open_quietly("/")
+  tab.click("How to play")
+  expect tab.texts(css(".grades b")) == ["Gentle:", "Tricky:", "Knotty:"]
+}

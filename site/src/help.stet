@@ -29,6 +29,16 @@ pub view Help(on.close) {
         "triangle, unless it hangs too high. The best harvest that's possible earns three stars."
       </li>
     </ol>
+    <h3>"Grades"</h3>
+    <p>
+      "Suppose that you never plan ahead, and stand each ladder in turn wherever it picks the most. "
+      "When places tie, you're as lucky as can be. An orchard's grade says how well you'd do."
+    </p>
+    <ul class="grades">
+      <li><b>"Gentle:"</b>" you'd earn three stars."</li>
+      <li><b>"Tricky:"</b>" you'd earn two, and the third takes some planning."</li>
+      <li><b>"Knotty:"</b>" you'd earn one at most."</li>
+    </ul>
     <h3>"Keys"</h3>
     <p>"Type a stone's letter to choose it."</p>
     <shortcuts.Sheet commands={keys.commands}/>

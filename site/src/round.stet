@@ -1,5 +1,6 @@
 // The orchard that's open, the ladders in it and what's been picked from them. They're one value,
 // so that the page can't show the count of other ladders, or of another orchard.
+import ./grade { Grade, has_grade }
 import ./harvest { Stars }
 import ./ladder { Fruit }
 import ./notation
@@ -12,6 +13,7 @@ pub type Phase = planning | picking | finished
 pub type Round {
   pub readonly puzzle: Puzzle,
   pub readonly best_possible: Size,
+  pub readonly grade: Grade?,
   pub readonly plan: Plan,
   pub readonly phase: Phase = :planning,
   pub readonly gathered: List<Fruit> = [],
@@ -19,6 +21,8 @@ pub type Round {
 }
   claim @plan.orchard == @puzzle.level().orchard
   claim solver.is_best_count(@plan.orchard, @best_possible)
+  claim (@grade is not none) == (@puzzle is :daily(_) | :wild(_))
+  claim if @grade is some(shown) { has_grade(@plan.orchard, shown) }
   claim match @phase {
     :planning => @gathered.is_empty()
     :picking => is_permutation(@gathered + @to_pick, harvest.picked(@plan))
@@ -31,7 +35,9 @@ pub fn Round.new(puzzle: Puzzle, saved_ladders: [Text]) -> Round {
 
   orchard = puzzle.level().orchard
   plan = notation.restore(orchard, saved_ladders)
-  Round { puzzle, best_possible: solver.best_count(orchard), plan }
+  best_possible = solver.best_count(orchard)
+  grade = if puzzle is :daily(_) | :wild(_) { Grade.of(orchard, best_possible) } else { none }
+  Round { puzzle, best_possible, grade, plan }
 }
 
 pub fn Round.count(self) -> Size {
