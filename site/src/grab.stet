@@ -3,7 +3,9 @@ part of solver
 
 // Some grab picks this many, and no grab picks more.
 pub spec fn is_best_grab(orchard: Orchard, count: Int) -> Bool {
-  (any plan: Plan { plan.orchard == orchard and is_grab(plan) and harvest.size_of(plan) == count })
+  (any plan: Plan {
+    plan.orchard == orchard and is_grab(plan) and harvest.size_of(plan) == count
+  })
     and every plan: Plan {
       if plan.orchard == orchard and is_grab(plan) { harvest.size_of(plan) <= count }
     }

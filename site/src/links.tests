@@ -5,7 +5,7 @@ import sha256
 import test_tabs { css, role }
 import time { Date }
 import ./playing { open_quietly }
-import ./samples { chart, orchard_at }
+import ./samples { chart, orchard_at, trail_keys }
 
 fn chart_at(key: Str) -> Text { chart(orchard_at(key)) }
 
@@ -52,9 +52,19 @@ test "so do the season, two years of days and a thousand seeds" {
   expect fingerprint(List.filled_by(1000, i => "wild-{i * 1001}")) == "28c62489f2820091"
 }
 
+test "so does every trail orchard" { expect fingerprint(trail_keys()) == "c3c2359ef51f7f31" }
+
 // The tests above run as native code, but a browser grows its orchards in JavaScript.
 test "the page draws those same orchards" with test_tabs {
-  key = each("2027-01-08", "wild-0", "wild-999999", "wild-4294967295")
+  key = each(
+    "2027-01-08",
+    "wild-0",
+    "wild-999999",
+    "wild-4294967295",
+    "gentle-1",
+    "tricky-17",
+    "knotty-200",
+  )
   orchard = orchard_at(key)
   tab = open_quietly("/?orchard={key}")
   expect [".crew li", ".spot", ".fruit", ".molehill"].map(part => tab.count(css(part)))

@@ -96,3 +96,11 @@ pub fn grade(orchard: Orchard, best: Int) -> Text {
   if counts.has(best) { return "Gentle" }
   if counts.any(count => count * 100 / best >= 80) { "Tricky" } else { "Knotty" }
 }
+
+pub fn can_reach_each_fruit(orchard: Orchard) -> Bool {
+  ladders = all_ladders(orchard)
+  orchard.crop.all(fruit => {
+    alone = Orchard(1, [], [], [fruit])
+    ladders.any(ladder => fruit_count(alone, ladder.0) == 1)
+  })
+}

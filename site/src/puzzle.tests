@@ -1,7 +1,16 @@
 expect season.levels.size == 12
 
 test "a key reads back as itself" {
-  key = each("1", "12", "2027-01-08", "wild-0", "wild-4294967295")
+  key = each(
+    "1",
+    "12",
+    "2027-01-08",
+    "wild-0",
+    "wild-4294967295",
+    "gentle-1",
+    "tricky-17",
+    "knotty-200",
+  )
   expect Puzzle.from_key(key)?.key() == key
 }
 
@@ -13,4 +22,9 @@ test "a key that names no orchard is refused" {
 test "each day has its own orchard" {
   today = Puzzle.from_key("2027-01-11")?.level()
   expect today != Puzzle.from_key(each("2027-01-12", "2027-11-01", "2028-01-11"))?.level()
+}
+
+test "so is a number that's not on a trail" {
+  expect Puzzle.from_key(each("gentle-0", "knotty-201", "tricky-", "tricky--1", "gentle", "hard-1"))
+    is none
 }

@@ -24,6 +24,10 @@ pub fn orchard_at(key: Str) -> Orchard {
   (Puzzle.from_key(key) else panic("that key names no orchard")).level().orchard
 }
 
+pub fn trail_keys() -> List<Text> {
+  ["gentle", "tricky", "knotty"].flat_map(name => List.filled_by(200, i => "{name}-{i + 1}"))
+}
+
 // All that a player can see of an orchard: its ladders, and a map with each stone's letter.
 pub fn chart(orchard: Orchard) -> Text {
   var marks = List.filled(10, List.filled(13, Text(".")))

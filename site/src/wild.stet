@@ -3,13 +3,23 @@
 import random { Rng }
 import ./geometry { Point, distance_squared, grid_height, grid_width }
 import ./ladder { Fruit, Kind }
-import ./orchard { Orchard }
+import ./orchard { LadderCount, Orchard }
 
 const tree_kinds: List<Kind> = [:apple, :pear, :plum, :apple, :pear, :plum]
 
 pub fn grow(seed: Int) -> Orchard {
   var rng = random.new(seed)
   ladder_count = 3 + rng.below(2)
+  plant(edit rng, ladder_count)
+}
+
+// The trails choose how many ladders their orchards have.
+pub fn grow_for(ladder_count: LadderCount, seed: Int) -> Orchard {
+  var rng = random.new(seed)
+  plant(edit rng, ladder_count)
+}
+
+fn plant(edit rng: Rng, ladder_count: LadderCount) -> Orchard {
   crop = grow_crop(edit rng)
   bare = shuffled_grid(edit rng).filter(point => not is_near_fruit(point, crop, 0))
   spots = spaced(bare.filter(point => is_near_fruit(point, crop, 5)), 4, ladder_count * 3 + 6)
