@@ -7,7 +7,7 @@ import ./hints { Hint }
 import ./notation
 import ./plan { Picker, Plan, Refusal }
 import ./progress
-import ./puzzle { LevelNumber, Puzzle }
+import ./puzzle { Puzzle }
 import ./round { Round }
 import ./sound
 
@@ -80,13 +80,9 @@ task follow_saved_ladders {
   @round.set_plan(saved)
 }
 
-// After the season's last orchard, there's always another wild one.
+// After the last trail, there's always another wild one.
 pub fn open_next() {
-  if @puzzle is :numbered(number) and LevelNumber.of(number + 1) is some(next) {
-    router.push(Puzzle.numbered(next).address())
-  } else {
-    open_wild()
-  }
+  if @puzzle.next() is some(next) { router.push(next.address()) } else { open_wild() }
 }
 
 pub fn open_wild() {

@@ -25,6 +25,13 @@ pub fn crew_counts(tab: BrowserTab) -> List<Text> { tab.texts(css(".crew .count 
 
 pub fn tally(tab: BrowserTab) -> List<Text> { tab.texts(css(".tally > span")) }
 
+// Asks for a hint until it names the third foot, and stands that ladder.
+pub fn follow_hint(tab: BrowserTab) {
+  tab.click("Hint")
+  tab.click("Hint")
+  choose(tab, advice(tab).replace("The third foot goes on ", "").replace(".", ""))
+}
+
 pub fn harvest_now(tab: BrowserTab) {
   tab.click("Send up the pickers")
   tab.click("Skip")

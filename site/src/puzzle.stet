@@ -45,6 +45,18 @@ pub fn Puzzle.caption(self) -> Text {
   }
 }
 
+// The season leads on to the trails, from the easiest to the hardest, and nothing follows those.
+pub fn Puzzle.next(self) -> Puzzle? {
+  match self {
+    :numbered(number) if LevelNumber.of(number + 1) is some(later) => :numbered(later)
+    :numbered(_) => :trail(:gentle, 1)
+    :trail(grade, number) if TrailNumber.of(number + 1) is some(later) => :trail(grade, later)
+    :trail(:gentle, _) => :trail(:tricky, 1)
+    :trail(:tricky, _) => :trail(:knotty, 1)
+    :trail(:knotty, _) | :daily(_) | :wild(_) => none
+  }
+}
+
 pub fn Puzzle.level(self) -> Level {
   match self {
     :numbered(number) => season.levels[number - 1]

@@ -1,3 +1,5 @@
+import ./samples { trail_keys }
+
 expect season.levels.size == 12
 
 test "a key reads back as itself" {
@@ -27,4 +29,11 @@ test "each day has its own orchard" {
 test "so is a number that's not on a trail" {
   expect Puzzle.from_key(each("gentle-0", "knotty-201", "tricky-", "tricky--1", "gentle", "hard-1"))
     is none
+}
+
+test "each orchard leads to the next, through the season and then all three trails" {
+  keys = List.filled_by(12, i => "{i + 1}") + trail_keys()
+  for i, key in keys {
+    expect Puzzle.from_key(key)?.next()?.key() == keys.get(i + 1)
+  }
 }

@@ -1,7 +1,7 @@
 // There are only 600 trail orchards, so every one is checked, as its link opens it.
 import test_tabs { css }
 import ./model
-import ./playing { advice, choose, crew_counts, harvest_now, open_quietly }
+import ./playing { crew_counts, follow_hint, harvest_now, open_quietly }
 import ./samples { orchard_at, trail_keys }
 import ./solver
 
@@ -29,17 +29,29 @@ test "the hints stand all five ladders of a Knotty orchard, for three stars" wit
   tab = open_quietly("/?orchard=knotty-7")
   expect tab.texts(css(".caption > *")) == ["Knotty trail, 7 of 200"]
   expect tab.texts(css(".crew strong")) == ["Hazel", "Rowan", "Olive", "Basil", "Ivy"]
-  for _ in 0..5 {
-    tab.click("Hint")
-    tab.click("Hint")
-    choose(tab, advice(tab).replace("The third foot goes on ", "").replace(".", ""))
-  }
-
+  for _ in 0..5 { follow_hint(tab) }
   harvest_now(tab)
   expect crew_counts(tab).size == 5 and tab.count(css(".target.won")) == 3
+  tab.click("Next orchard")
+  expect tab.address() == "/?orchard=knotty-8" and tab.is_visible("Knotty trail, 8 of 200")
 }
 
 test "a number that's not on a trail opens the season" with test_tabs {
   tab = open_quietly("/?orchard={each("gentle-0", "knotty-201", "tricky-")}")
   expect tab.is_visible("Orchard 1 of 12") and tab.address() == "/?orchard=1"
+}
+
+test "Next orchard goes from the season to the trails, and then to the wild" with test_tabs {
+  (from, to) = each(
+    ("12", "Gentle 1"),
+    ("gentle-200", "Tricky 1"),
+    ("tricky-200", "Knotty 1"),
+    ("knotty-200", "A Wild Orchard"),
+    ("wild-4", "A Wild Orchard"),
+  )
+  tab = open_quietly("/?orchard={from}")
+  follow_hint(tab)
+  harvest_now(tab)
+  tab.click("Next orchard")
+  expect tab.texts(css("h2")) == [to] and tab.address() != "/?orchard={from}"
 }
