@@ -11,6 +11,17 @@ h2 { flex: none; margin: 0; font-size: 1.5rem; }
   margin: 0.75rem 0 1.25rem;
 }
 
+.trails {
+  display: grid;
+  grid-template-columns: repeat(auto-fit, minmax(min(17rem, 100%), 1fr));
+  gap: 1rem 0.8rem;
+  margin: 0.75rem 0 1.25rem;
+}
+
+.trail { display: grid; grid-template-columns: 1fr 1fr; gap: 0.8rem; }
+.trail h3 { margin: 0; font-size: 1.15rem; }
+.trail p { margin: 0 0 0.5rem; }
+
 .tile { display: flex; flex-direction: column; align-items: stretch; justify-content: start; gap: 0; color: inherit; text-decoration: none; }
 .thumbnail { aspect-ratio: 14 / 11; margin-bottom: 0.3rem; border-radius: 10px; transition: scale 150ms; }
 .tile:hover .thumbnail { scale: 1.04; }

@@ -4,11 +4,13 @@ import locale
 import widgets/dialog
 import ./drawing { pace }
 import ./game
+import ./grade { Grade }
 import ./harvest { Stars }
 import ./progress
 import ./puzzle { Puzzle, season_puzzles }
 import ./scenery { Crowns, Grass }
 import ./season
+import ./trail
 
 pub view Gallery(on.close) {
   var today = locale.local_date(Clock.now())
@@ -25,6 +27,10 @@ pub view Gallery(on.close) {
       for puzzle in season_puzzles() key puzzle.key() {
         <Tile puzzle={puzzle} on.open={on.close()}/>
       }
+    </div>
+    <h2>"The trails"</h2>
+    <div class="trails">
+      for grade in Grade.all { <Trail grade={grade} on.open={on.close()}/> }
     </div>
     <h2>"Over the hedge"</h2>
     <div class="tiles">
@@ -45,7 +51,17 @@ pub view Gallery(on.close) {
   </dialog.Dialog>
 }
 
-view Tile(puzzle: Puzzle, on.open) {
+view Trail(grade: Grade, on.open) {
+  <div class="trail {grade.name}" role="group" aria-label="{grade.title} trail">
+    <Tile puzzle={progress.next_on(grade)} prefix="Continue: " on.open={on.open()}/>
+    <div>
+      <h3>"{grade.title} trail"</h3>
+      <p class="muted">"{progress.trail_stars(grade)} of {trail.length * 3} stars"</p>
+    </div>
+  </div>
+}
+
+view Tile(puzzle: Puzzle, prefix: Str = "", on.open) {
   live level = puzzle.level()
 
   <a
@@ -66,7 +82,7 @@ view Tile(puzzle: Puzzle, on.open) {
         />
       }
     </svg>
-    <strong>{@level.name}</strong>
+    <strong>"{prefix}{@level.name}"</strong>
     <StarRow stars={progress.record_of(puzzle).stars}/>
   </a>
 }

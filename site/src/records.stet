@@ -1,8 +1,11 @@
 // What's remembered of each orchard: where the ladders were left, and the best harvest.
 import json { Json }
+import ./grade { Grade }
 import ./harvest { Stars }
 import ./notation
+import ./puzzle { Puzzle }
 import ./round { Round }
+import ./trail { TrailNumber }
 
 pub data Record { ladders: List<Text> = [], best: Size = 0, stars: Stars = 0 }
 Record is Json
@@ -35,6 +38,41 @@ pub fn read_saved(text: Str) -> Records? {
 }
 
 pub fn Records.at(self, key: Str) -> Record { @by_key.get(key) else Record {} }
+
+pub fn Records.stars_at(self, grade: Grade, number: TrailNumber) -> Stars {
+  @at(Puzzle.trail(grade, number).key()).stars
+}
+
+pub fn Records.trail_stars(self, grade: Grade) -> Int {
+  List.filled_by(trail.length, i => @stars_at(grade, i + 1)).sum()
+}
+
+// The orchard that Continue opens.
+pub fn Records.next_on(self, grade: Grade) -> TrailNumber {
+  claim if any number: TrailNumber { @stars_at(grade, number) == 0 } {
+    @is_first_below(grade, 1, result)
+  } else if any number: TrailNumber { @stars_at(grade, number) < 3 } {
+    @is_first_below(grade, 3, result)
+  } else {
+    result == 1
+  }
+
+  @first_below(grade, 1) else (@first_below(grade, 3) else 1)
+}
+
+fn Records.first_below(self, grade: Grade, stars: Stars) -> TrailNumber? {
+  for number in 1..=trail.length {
+    if @stars_at(grade, number) < stars { return number }
+  }
+
+  none
+}
+
+pub spec fn Records.is_first_below(self, grade: Grade, stars: Stars, first: TrailNumber) -> Bool {
+  @stars_at(grade, first) < stars and every number: TrailNumber {
+    if number < first { @stars_at(grade, number) >= stars }
+  }
+}
 
 pub fn Records.note_ladders(edit self, round: Round) {
   spec was = (old self).at(round.puzzle.key())
