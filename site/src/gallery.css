@@ -20,7 +20,9 @@ h2 { flex: none; margin: 0; font-size: 1.5rem; }
 
 .trail { display: grid; grid-template-columns: 1fr 1fr; gap: 0.8rem; }
 .trail h3 { margin: 0; font-size: 1.15rem; }
-.trail p { margin: 0 0 0.5rem; }
+.trail strong span { white-space: nowrap; }
+.trail button { margin-top: 0.5rem; }
+.total { margin: 0; }
 
 .tile { display: flex; flex-direction: column; align-items: stretch; justify-content: start; gap: 0; color: inherit; text-decoration: none; }
 .thumbnail { aspect-ratio: 14 / 11; margin-bottom: 0.3rem; border-radius: 10px; transition: scale 150ms; }

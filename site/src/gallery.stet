@@ -11,9 +11,11 @@ import ./puzzle { Puzzle, season_puzzles }
 import ./scenery { Crowns, Grass }
 import ./season
 import ./trail
+import ./trail_list { TrailList }
 
 pub view Gallery(on.close) {
   var today = locale.local_date(Clock.now())
+  var listed: Grade? = none
 
   <dialog.Dialog class="gallery" aria-label="Choose an orchard" on.close={on.close()}>
     <header>
@@ -30,7 +32,9 @@ pub view Gallery(on.close) {
     </div>
     <h2>"The trails"</h2>
     <div class="trails">
-      for grade in Grade.all { <Trail grade={grade} on.open={on.close()}/> }
+      for grade in Grade.all {
+        <Trail grade={grade} on.open={on.close()} on.list={@listed = grade}/>
+      }
     </div>
     <h2>"Over the hedge"</h2>
     <div class="tiles">
@@ -49,16 +53,30 @@ pub view Gallery(on.close) {
       </button>
     </div>
   </dialog.Dialog>
+  if @listed is some(grade) {
+    <TrailList grade={grade} on.close={@listed = none} on.open={on.close()}/>
+  }
 }
 
-view Trail(grade: Grade, on.open) {
+view Trail(grade: Grade, on.open, on.list) {
   <div class="trail {grade.name}" role="group" aria-label="{grade.title} trail">
     <Tile puzzle={progress.next_on(grade)} prefix="Continue: " on.open={on.open()}/>
     <div>
       <h3>"{grade.title} trail"</h3>
-      <p class="muted">"{progress.trail_stars(grade)} of {trail.length * 3} stars"</p>
+      <TrailTotal grade={grade}/>
+      <button
+        class="small"
+        aria-label="See all {trail.length} {grade.title} orchards"
+        on.click={on.list()}
+      >
+        "See all {trail.length}"
+      </button>
     </div>
   </div>
+}
+
+pub view TrailTotal(grade: Grade) {
+  <p class="total muted">"{progress.trail_stars(grade)} of {trail.length * 3} stars"</p>
 }
 
 view Tile(puzzle: Puzzle, prefix: Str = "", on.open) {
@@ -82,12 +100,12 @@ view Tile(puzzle: Puzzle, prefix: Str = "", on.open) {
         />
       }
     </svg>
-    <strong>"{prefix}{@level.name}"</strong>
+    <strong>{prefix}<span>{@level.name}</span></strong>
     <StarRow stars={progress.record_of(puzzle).stars}/>
   </a>
 }
 
-view StarRow(stars: Stars) {
+pub view StarRow(stars: Stars) {
   <span class="stars" role="img" aria-label={stars.with_noun("star", "stars")}>
     for star in 1..=3 {
       <span class.won={star <= stars}><Icon name={icons.star}/></span>
