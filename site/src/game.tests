@@ -129,7 +129,7 @@ fn Notebook.check(self, tab: BrowserTab) {
   expect tab.texts(css("h2")) == [@open.name]
   expect crew_counts(tab) == @open.baskets().map(size => "{size}")
   expect tally(tab)[0] == match @phase {
-    :planning => "{crop_size} fruit on the trees"
+    :planning => "{picked} of {crop_size} in reach"
     :picking => "{min(picked, 1)} of {crop_size} picked"
     :finished => "{picked} of {crop_size} picked"
   }

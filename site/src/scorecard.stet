@@ -12,7 +12,7 @@ pub view Scorecard() {
   <div class="scorecard" tabindex="-1">
     <p class="tally">
       if game.phase == :planning {
-        <span><b>"{@crop_size}"</b>" fruit on the trees"</span>
+        <span><b>"{harvest.picked(game.plan).size}"</b>" of {@crop_size} in reach"</span>
       } else {
         <span><b>"{game.count}"</b>" of {@crop_size} picked"</span>
         <span class="muted">"{percent_of_crop(game.count)}% of the crop"</span>

@@ -5,7 +5,7 @@ with test_tabs
 
 test "the pickers climb, fill their baskets and reveal the harvest" {
   tab = open_quietly("/?orchard=5")
-  expect tab.is_disabled("Send up the pickers") and tally(tab) == ["21 fruit on the trees"]
+  expect tab.is_disabled("Send up the pickers") and tally(tab) == ["0 of 21 in reach"]
   expect tab.texts(css(".target")) == ["10", "16", "19"]
   choose(tab, "BCD")
   tab.click("Send up the pickers")
@@ -18,6 +18,18 @@ test "the pickers climb, fill their baskets and reveal the harvest" {
   expect tab.attribute(role(:img, "3 stars for 19 fruit"), "style")?.contains("90%") == true
   expect tab.count(css(".gathered .skin-apple")) == 9 and tab.count(css(".gathered")) == 9
   expect advice(tab) == "Thin pickings, and no star yet. The crew could pick 10 more."
+}
+
+test "the fruit in reach is totaled while planning, and earns nothing yet" {
+  tab = open_quietly("/?orchard=5")
+  choose(tab, "BCD EGI HJL")
+  expect crew_counts(tab) == ["9", "2", "0"] and tally(tab) == ["11 of 21 in reach"]
+  expect tab.count(css(".target.won")) == 0
+  expect tab.stored(:local, "orchards")?.contains(`"best":0,"stars":0`) == true
+  tab.click("Take down Rowan's ladder")
+  expect tally(tab) == ["9 of 21 in reach"]
+  tab.click("Undo")
+  expect tally(tab) == ["11 of 21 in reach"]
 }
 
 test "stars go by the best harvest that's possible" {
@@ -39,9 +51,11 @@ test "changing a ladder in the middle of a harvest calls it off" {
   choose(tab, "ADH GIJ")
   tab.click("Send up the pickers")
   wait(2s)
-  tab.press_in(each("Undo", "Clear", "Take down Rowan's ladder", "Spot A"), "enter")
+  (control, in_reach) =
+    each(("Undo", 6), ("Clear", 0), ("Take down Rowan's ladder", 6), ("Spot A", 17))
+  tab.press_in(control, "enter")
   wait(10s)
-  expect tally(tab) == ["23 fruit on the trees"] and tab.count(css(".gathered")) == 0
+  expect tally(tab) == ["{in_reach} of 23 in reach"] and tab.count(css(".gathered")) == 0
 }
 
 test "a lifted foot is put back for the harvest, and a second harvest counts afresh" {
@@ -59,6 +73,6 @@ test "the next orchard starts with no ladders, and nothing to undo" {
   choose(tab, "ADE")
   harvest_now(tab)
   tab.click("Next orchard")
-  expect tab.is_visible("Elbow Room") and tally(tab) == ["20 fruit on the trees"]
+  expect tab.is_visible("Elbow Room") and tally(tab) == ["0 of 20 in reach"]
   expect crew_counts(tab).is_empty() and tab.is_disabled("Undo")
 }
