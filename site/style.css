@@ -22,6 +22,13 @@ h2, h3 { font-family: var(--font-heading); }
 .reaches-pear { --reach: var(--pear); }
 .reaches-plum { --reach: var(--plum); }
 
+/* A picker's color is on their shirt, and on their ladder's feet. */
+.shirt-0 { --shirt: #2f74c0; }
+.shirt-1 { --shirt: #e0762b; }
+.shirt-2 { --shirt: #14968f; }
+.shirt-3 { --shirt: #d4558f; }
+.shirt-4 { --shirt: #5a6578; }
+
 @media (prefers-reduced-motion: reduce) {
   * { animation: none !important; transition: none !important; }
 }

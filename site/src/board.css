@@ -23,10 +23,12 @@
 .spot-shadow { fill: #2b3d1440; }
 .stone { fill: #f1ebdc; stroke: #8d8470; stroke-width: 3; }
 .spot text { fill: #4a4334; font: 700 28px var(--font-heading); text-anchor: middle; }
-.spot.taken .stone { fill: #edcb94; stroke: #7a5126; }
+.spot.taken .stone { fill: var(--shirt); stroke: #fffdf2; stroke-width: 4; }
+.spot.taken text { fill: white; }
 .spot.aimed .stone { scale: 1.15; }
 .spot:focus-visible .stone { stroke: #14315c; stroke-width: 7; }
 .spot[aria-pressed="true"] .stone { fill: #7a5126; stroke: #fffdf2; stroke-width: 5; }
+.spot.taken[aria-pressed="true"] .stone { stroke: var(--shirt); stroke-width: 9; }
 .spot[aria-pressed="true"] text { fill: #fffdf2; }
 .spot.ruled-out:not(.taken) { opacity: 0.45; }
 .harvesting .spot:not(.taken) { opacity: 0.2; }

@@ -66,14 +66,14 @@ view Stretch() {
 
 view Spot(at: Point, letter: Str) {
   live outlook = game.hand.foresee(at, game.plan)
+  live owner = game.plan.picker_with_foot(at)
 
   fn press(key: KeyEvent) {
     if not (key.repeat or key.ctrl or key.meta) { game.choose(at) }
   }
 
   <g
-    class="spot"
-    class.taken={game.plan.picker_with_foot(at) is not none}
+    class={if @owner is some(picker) { "spot taken shirt-{picker}" } else { "spot" }}
     class.aimed={pointer.target == at}
     class.ruled-out={not @held_feet.is_empty() and @outlook is :refused(_)}
     transform={move_to(at)}

@@ -1,4 +1,4 @@
-import test_tabs { css, wait }
+import test_tabs { BrowserTab, css, wait }
 import ./playing { choose, harvest_now, open_quietly }
 
 with test_tabs
@@ -31,4 +31,17 @@ test "fruit hangs on its point of the grid, and then lands in its own picker's b
   gathered = tab.bounding_boxes(css(".gathered"))
   baskets = tab.bounding_boxes(css(".basket"))
   expect baskets.map(basket => gathered.count(fruit => fruit.overlaps(basket))) == [6, 11]
+}
+
+test "a ladder's feet have its picker's color, even after another ladder comes down" {
+  tab = open_quietly("/?orchard=5")
+  choose(tab, "BCD EGI HJL")
+  expect [0, 1, 2].map(picker => feet_of(tab, picker)) == ["BCD", "EGI", "HJL"]
+  expect tab.texts(css(".crew li:has(.shirt-1) strong")) == ["Rowan"]
+  tab.click("Take down Rowan's ladder")
+  expect [0, 1, 2].map(picker => feet_of(tab, picker)) == ["BCD", "", "HJL"]
+}
+
+fn feet_of(tab: BrowserTab, picker: Int) -> Text {
+  tab.texts(css(".spot.taken.shirt-{picker}")).join("")
 }

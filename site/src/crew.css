@@ -1,9 +1,3 @@
-.shirt-0 { --shirt: #2f74c0; }
-.shirt-1 { --shirt: #e0762b; }
-.shirt-2 { --shirt: #14968f; }
-.shirt-3 { --shirt: #d4558f; }
-.shirt-4 { --shirt: #5a6578; }
-
 .hands { stroke: #c98f63; stroke-width: 14; stroke-linecap: round; }
 .sleeves { fill: none; stroke: var(--shirt); stroke-width: 17; stroke-linecap: round; }
 .straw { fill: #f5dfa0; stroke: #96702c; stroke-width: 2; }
