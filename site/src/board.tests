@@ -45,3 +45,16 @@ test "a ladder's feet have its picker's color, even after another ladder comes d
 fn feet_of(tab: BrowserTab, picker: Int) -> Text {
   tab.texts(css(".spot.taken.shirt-{picker}")).join("")
 }
+
+test "the plum that's too high for Olive isn't over her basket, and fruit to come keeps its ring" {
+  tab = open_quietly("/?orchard=5")
+  tab.set_reduced_motion(true)
+  choose(tab, "BCD EGI HJL")
+  tab.click("Send up the pickers")
+  expect tab.count(css(".in-reach")) == 11
+  tab.click("Skip")
+  wait(1s)
+  expect tab.count(css(".in-reach")) == 0 and tab.count(css(".rope.shirt-2")) == 1
+  olives = tab.bounding_boxes(css(".basket .wicker"))[2]
+  expect not tab.bounding_boxes(css(".fruit")).any(fruit => fruit.overlaps(olives))
+}

@@ -3,6 +3,7 @@
 .busy { animation: reach 260ms ease-in-out infinite alternate; }
 
 .basket { animation: hoist 400ms 700ms backwards; }
+.rope { stroke: var(--shirt); stroke-width: 9; animation: unroll 400ms 900ms backwards; }
 .wicker { fill: none; stroke: #d9a65c; stroke-width: 10; stroke-dasharray: 10 3.09; }
 
 .fruit { transition: translate 450ms cubic-bezier(0.5, -0.4, 0.5, 1), scale 450ms cubic-bezier(0.3, -2, 0.8, 1); }
@@ -19,4 +20,5 @@
 
 @keyframes reach { from { rotate: -14deg; } to { rotate: 14deg; } }
 @keyframes hoist { from { scale: 0; } }
+@keyframes unroll { from { opacity: 0; } }
 @keyframes blow { to { translate: 400px 1200px; rotate: 720deg; } }

@@ -1,4 +1,5 @@
 // The fruit, and the pickers who climb up to put it in their baskets.
+import ./baskets
 import ./crew { PickerShape }
 import ./drawing { Position, position_of, scatter }
 import ./fruit_picture { FruitShape }
@@ -10,6 +11,8 @@ import ./pointer
 
 // The ladders as they would be if the foot in hand were put down where the pointer is.
 live previewed_ladders = with_preview(game.plan.ladders)
+
+live basket_places = baskets.places(game.plan)
 
 fn with_preview(take ladders: List<Ladder?>) -> List<Ladder> {
   if not game.hand.feet().is_empty() and game.hand.picker() is some(picker) {
@@ -27,7 +30,10 @@ pub view Pickers() {
     if game.hand.picker() == picker and not game.hand.feet().is_empty() { continue }
     frame = Frame(ladder.feet)
     at = if @is_up { frame.top_rung() } else { frame.bottom_rung() }
-    if @is_up { <Basket at={frame.hook()}/> }
+    if @is_up and @basket_places[picker] is some(place) {
+      <path class="rope shirt-{picker}" d="M{at.pair()} {place.pair()}"/>
+      <Basket at={place}/>
+    }
     <g
       class="picker"
       class.up={@is_up}
@@ -62,7 +68,7 @@ pub view HangingFruit(fruit: Fruit) {
     role="img"
     aria-label="{fruit.kind.name}, {fruit.at.x} across, {fruit.at.y} down"
   >
-    if @is_reached == true and game.phase == :planning { <circle class="in-reach" r="34"/> }
+    if @is_reached == true and not @is_gathered { <circle class="in-reach" r="34"/> }
     <FruitShape kind={fruit.kind}/>
     if @is_reached == false {
       <g class="too-high" transform="translate(22 17)">
@@ -75,11 +81,11 @@ pub view HangingFruit(fruit: Fruit) {
 // Fruit is packed in a spiral, like the seeds of a sunflower.
 fn place_in_basket(fruit: Fruit) -> Position? {
   picker = try harvest.picker_of(game.plan, fruit)
-  ladder = try game.plan.ladders[picker]
+  place = try @basket_places[picker]
   basket = harvest.basket(game.plan, picker)
   turn = F64(try basket.find(fruit))
   radius = 37.0 * ((turn + 0.4) / F64(max(basket.size, 8))).sqrt()
-  Frame(ladder.feet).hook() + Position { x: (turn * 2.4).cos(), y: (turn * 2.4).sin() } * radius
+  place + Position { x: (turn * 2.4).cos(), y: (turn * 2.4).sin() } * radius
 }
 
 // Blossom blows across a perfect harvest.
