@@ -31,3 +31,25 @@ h2 { margin: 0 0 0.2rem; font-size: 1.9rem; line-height: 1.15; }
   h2 { font-size: 1.4rem; }
   main { grid-template: "title" "field" "panel" / minmax(0, 1fr); gap: 0.75rem; }
 }
+
+/* A phone on its side has no room under the board, so the advice goes beside it. Only the panel
+   scrolls, which keeps the board and the advice on the screen together. */
+@media (max-height: 33rem) and (min-width: 40rem) and (orientation: landscape) {
+  .page { --board-width: min((100dvh - 3rem) * 14 / 11, 100vw - 21.5rem); padding: 0 0.6rem 0.5rem; }
+  .top { height: 2.5rem; min-height: 0; }
+  h1 { font-size: 1.15rem; }
+  h2 { margin: 0; font-size: 1.15rem; }
+  .title > p { font-size: 0.8rem; line-height: 1.25; }
+
+  main {
+    grid-template: "field title" auto "field advice" auto "field panel" minmax(0, 1fr) / var(--board-width) minmax(0, 1fr);
+    gap: 0.35rem 0.75rem;
+    height: calc(100dvh - 3rem);
+  }
+
+  .play-area { display: contents; }
+  main :global(.board) { grid-area: field; }
+  main :global(.advice) { grid-area: advice; min-height: 3.1rem; margin: 0; }
+  main :global(aside) { gap: 0.25rem; overflow-y: auto; }
+  main :global(.scorecard) { padding-block: 0.2rem 0.5rem; }
+}

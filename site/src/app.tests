@@ -51,3 +51,22 @@ test "How to play explains each grade" {
   tab.click("How to play")
   expect tab.texts(css(".grades b")) == ["Gentle:", "Tricky:", "Knotty:"]
 }
+
+test "on a phone that's on its side, the advice and the whole board show together" {
+  set_time_limit(120s)
+  (width, height) = each((844, 390), (667, 375), (932, 430))
+  tab = open_quietly("/?orchard=5")
+  tab.resize(width, height)
+  choose(tab, "BCD EGI HJ")
+  tab.click("Spot L")
+  tab.click("Hint")
+  expect playing.advice(tab) == "A perfect harvest needs a ladder moved. Start with Rowan's."
+  for part in [css(".top"), css(".board"), css(".advice p"), "Take it down", "Hint"] {
+    box = tab.bounding_box(part)
+    expect box.x >= 0.0 and box.x + box.width <= F64(width)
+    expect box.y >= 0.0 and box.y + box.height <= F64(height)
+  }
+
+  board = tab.bounding_box(css(".board"))
+  expect not board.overlaps(tab.bounding_box(css(".advice"))) and board.height >= 250.0
+}
