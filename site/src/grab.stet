@@ -38,27 +38,55 @@ pub fn best_grab(orchard: Orchard) -> Size {
   claim is_best_grab(orchard, result)
 
   empty = Plan(orchard)
-  harvest.picked(grab_from(empty, 0, open_stances(empty))).size
+  open = open_stances(empty)
+  proof grab_can_start(empty, open)
+  harvest.picked(grab_from(empty, 0, open)).size
 }
 
 // Gives this picker each of the stances that tie for the most, and keeps the grab that ends best.
 fn grab_from(plan: Plan, picker: Picker, open: [Stance]) -> Plan {
-  if picker == plan.ladders.size or open.is_empty() { return plan }
-  var best = grab_with(plan, picker, open, open[0])
-  for stance in open[1..] {
-    if stance.fruit_count < open[0].fruit_count { break }
-    other = grab_with(plan, picker, open, stance)
+  proved require is_grabbed_up_to(plan, picker) and lists_what_is_open(plan, open)
+  claim result.orchard == plan.orchard and is_grab(result)
+  claim every rival: Plan {
+    if is_grab(rival) and starts_like(rival, plan, picker) {
+      harvest.size_of(rival) <= harvest.size_of(result)
+    }
+  }
+
+  if picker == plan.ladders.size or open.is_empty() {
+    proof grab_is_over(plan, picker, open)
+    return plan
+  }
+
+  ties = open.filter(stance => stance.fruit_count == open[0].fruit_count)
+  var best = grab_with(plan, picker, open, ties[0])
+  for i in 1..ties.size {
+    invariant best.orchard == plan.orchard and is_grab(best)
+    invariant every done in 0..i { beats_grabs_with(best, plan, picker, ties[done]) }
+
+    other = grab_with(plan, picker, open, ties[i])
     if harvest.picked(other).size > harvest.picked(best).size { best = other }
   }
 
+  proof ties_cover_every_grab(plan, picker, open, ties, best)
   best
 }
 
 fn grab_with(plan: Plan, picker: Picker, open: [Stance], stance: Stance) -> Plan {
+  proved require is_grabbed_up_to(plan, picker) and lists_what_is_open(plan, open)
+  proved require picker < plan.ladders.size
+  proved require open.has(stance) and stance.fruit_count == open[0].fruit_count
+  claim result.orchard == plan.orchard and is_grab(result)
+  claim beats_grabs_with(result, plan, picker, stance)
+
   var next = copy plan
   next.stand(picker, stance.feet.a, stance.feet.b, stance.feet.c) catch _ {
     panic("a grab broke a rule")
   }
 
-  grab_from(next, picker + 1, open.filter(other => are_apart(stance.feet, other.feet)))
+  rest = open.filter(other => are_apart(stance.feet, other.feet))
+  proof grab_goes_on(plan, picker, open, stance, next)
+  proof rest_is_open(plan, picker, open, stance, next, rest)
+  proof rivals_go_on(plan, picker, stance, next)
+  grab_from(next, picker + 1, rest)
 }

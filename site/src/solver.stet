@@ -7,6 +7,7 @@ import ./plan { Picker, Plan, is_on_firm_ground }
 
 part solver_proofs
 part grab
+part grab_proofs
 
 // The positions of three spots in an orchard's list.
 type Triple = (Int, Int, Int)
