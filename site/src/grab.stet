@@ -38,9 +38,7 @@ pub fn best_grab(orchard: Orchard) -> Size {
   claim is_best_grab(orchard, result)
 
   empty = Plan(orchard)
-  open = open_stances(empty)
-  proof grab_can_start(empty, open)
-  harvest.picked(grab_from(empty, 0, open)).size
+  harvest.picked(grab_from(empty, 0, open_stances(empty))).size
 }
 
 // Gives this picker each of the stances that tie for the most, and keeps the grab that ends best.
@@ -61,7 +59,7 @@ fn grab_from(plan: Plan, picker: Picker, open: [Stance]) -> Plan {
   ties = open.filter(stance => stance.fruit_count == open[0].fruit_count)
   var best = grab_with(plan, picker, open, ties[0])
   for i in 1..ties.size {
-    invariant best.orchard == plan.orchard and is_grab(best)
+    // The best so far is as good as any grab that goes on with a tie that's been tried.
     invariant every done in 0..i { beats_grabs_with(best, plan, picker, ties[done]) }
 
     other = grab_with(plan, picker, open, ties[i])

@@ -42,11 +42,6 @@ spec fn adds(next: Plan, plan: Plan, picker: Picker, stance: Stance) -> Bool {
     and next.ladders[picker]?.feet == stance.feet
 }
 
-proof fn grab_can_start(empty: Plan, open: [Stance]) {
-  require every ladder in empty.ladders { ladder is none }
-  claim is_grabbed_up_to(empty, 0) and empty.idle_picker() is not none
-}
-
 proof fn room_is_alike(rival: Plan, plan: Plan, picker: Int, feet: Triangle) {
   require is_grabbed_up_to(plan, picker) and starts_like(rival, plan, picker)
   claim is_left_for(rival, picker, feet) == fits(plan, feet)
@@ -112,14 +107,7 @@ proof fn next_ladder_is_a_tie(rival: Plan, plan: Plan, picker: Int, open: [Stanc
   }
 
   room_is_alike(rival, plan, picker, open[0].feet)
-  prove basket_size(rival, picker) >= open[0].fruit_count
   later_ladder_is_listed(rival, plan, picker, open, picker)
-  if rival.ladders[picker] is some(ladder)
-      and open.find_where(stance => stands_for(stance, plan.orchard.crop, ladder.feet))
-        is some(at) {
-    unfold is_stance_of(open[at], rival, picker)
-    prove open[at].fruit_count == open[0].fruit_count
-  }
 }
 
 proof fn ties_cover_every_grab(
@@ -186,7 +174,6 @@ proof fn rest_is_open(
   prove every feet: Triangle {
     if fits(next, feet) and reach(crop, feet) > 0 { is_listed(rest, crop, feet) }
   } by {
-    fits_beside(plan, picker, stance, next, feet)
     stays_listed(open, crop, stance, feet)
   }
 }
@@ -207,7 +194,6 @@ proof fn stays_listed(open: [Stance], crop: [Fruit], stance: Stance, feet: Trian
 
   if open.find_where(other => stands_for(other, crop, feet)) is some(at) {
     same_ground_tangles_alike(open[at].feet, feet, stance.feet)
-    prove clear_of(stance, open).has(open[at])
   }
 }
 
@@ -217,7 +203,5 @@ proof fn rivals_go_on(plan: Plan, picker: Picker, stance: Stance, next: Plan) {
     if starts_like(rival, plan, picker) and is_stance_of(stance, rival, picker) {
       starts_like(rival, next, picker + 1)
     }
-  } by {
-    unfold is_stance_of(stance, rival, picker)
   }
 }
