@@ -10,6 +10,11 @@ test "it does in daily and wild orchards too" {
   follow_hints(each("2027-01-{number}", "wild-{number}"), number)
 }
 
+test "and on the trails" {
+  number = each(1..=20) * 10
+  follow_hints("{each("gentle", "tricky", "knotty")}-{number}", number)
+}
+
 fn follow_hints(key: Str, muddle_seed: Int) {
   var plan = Plan(orchard_at(key)), rng = random.new(muddle_seed)
   for _ in 0..40 {
