@@ -55,3 +55,13 @@ test "Next orchard goes from the season to the trails, and then to the wild" wit
   tab.click("Next orchard")
   expect tab.texts(css("h2")) == [to] and tab.address() != "/?orchard={from}"
 }
+
+test "a trail orchard's ladders are saved, and a second tab can undo a move" with test_tabs {
+  (tab, other) = (open_quietly("/?orchard=tricky-17"), open_quietly("/?orchard=tricky-17"))
+  for _ in 0..2 { follow_hint(tab) }
+  both = crew_counts(tab)
+  expect both.size == 2 and crew_counts(other) == both
+  other.click("Undo")
+  tab.reload()
+  expect crew_counts(tab) == both[..1]
+}
