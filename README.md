@@ -37,7 +37,13 @@ Each grade has a trail of 200 orchards, from `?orchard=gentle-1` to `?orchard=kn
 
 The Orchards dialog shows each trail's stars, which aren't counted in the season's 36, and can list all of its orchards. **Continue** opens the lowest-numbered one with no star, or else the lowest with fewer than three, or else number 1. **Next orchard** goes through the season, then the Gentle, Tricky and Knotty trails, and then to wild orchards.
 
-Every link, old or new, always gives the same orchard.
+In a trail's list, Left and Right go by ones, Up and Down by tens, and Home and End to its ends.
+
+Every link, old or new, always gives the same orchard. A trail orchard grows as a wild one does, from a seed in trail_seeds.stet, so neither those seeds nor wild.stet's orchards may change.
+
+## Reading the board
+
+A ladder's feet have its picker's color. Fruit in reach keeps its white ring until it's picked, and a basket swings out on a rope to hang clear of the fruit that will be left. In a short, wide window, such as a phone on its side, the line of advice goes beside the board, and only the panel under it scrolls.
 
 ## What's proved
 
@@ -56,6 +62,12 @@ Every link, old or new, always gives the same orchard.
 - The best possible harvest is just that: some plan picks it, and no plan picks more (solver.stet, solver_proofs.stet). Stars follow the shares above (harvest.stet), so a finished harvest has three just when no plan picks more (round.stet).
 - Given that best, each hint is true. It says "ready" just when the plan reaches it, and asks for a ladder to be moved only if one has to be. The one that it names is among the fewest that have to move. A stance that it suggests is allowed, and part of a perfect plan (hints.stet). That the page passes in the right best, and that the hints get there in a few steps, is only tested.
 
+**Grades and trails**
+
+- The best grab is just that: some grab picks it, and no way of breaking the ties picks more (grab.stet, grab_proofs.stet).
+- A daily or wild orchard's Round has a grade, which is the one that its best grab and best possible harvest give. No other Round has one (grade.stet, round.stet). A trail's caption isn't covered by this, and is tested below.
+- Given the stars of each orchard on a trail, Continue chooses by the rule above (records.stet). Looking those stars up and totaling them are only tested.
+
 **The page's state**
 
 - The page keeps one Round, whose ladders and best possible harvest are those of its orchard. Its count is never more than the harvest of the ladders now standing, and is exactly that once the pickers finish. Changing the ladders calls the harvest off (round.stet).
@@ -70,31 +82,38 @@ The proofs are about calls that return, so they don't rule out a panic or a long
 
 ## What's only tested
 
-- A link goes on giving the same orchard. Every stone, letter, fruit and molehill is pinned for the season, each day of 2027 and 2028, and 1,001 seeds. The stones and fruit of four of those are read back from the page too (links.tests).
-- The solver finishes. Its answers are also compared with a separate program's for the season, with a model of the rules (model.tests) for 31 daily and 31 wild orchards, and with trying every plan in small ones.
-- Following the hints reaches a perfect harvest in the season, and in 20 daily and 20 wild orchards.
+- All 600 trail orchards are checked for every promise, at each run of the tests (trail.tests). Their grabs and the fruit that can be reached come from a model of the rules (model.tests), and their best harvests from the proved solver.
+- A link goes on giving the same orchard. Every stone, letter, fruit and molehill is pinned for the season, the trails, each day of 2027 and 2028, and 1,001 seeds. The stones and fruit of seven of those are read back from the page too (links.tests).
+- The solver finishes. Its answers are also compared with a separate program's for the season, with the model for 31 daily and 31 wild orchards, and with trying every plan in small ones. Best grabs and grades are compared with the model's for random seeds.
+- Following the hints reaches a perfect harvest in the season, and in 60 trail, 20 daily and 20 wild orchards.
+- Next orchard's order, from the first of the season to the last of the trails.
+- No basket hangs under fruit that's left, for random plans in the season and on the trails.
 - A wild orchard has plenty to pick, and no stone or molehill shares a point with anything.
 - The page opens the orchard that its address names, shows the Round's figures, and saves at the right moments. Random games, in one tab and in two, are compared with the model after every step (game.tests).
 - The saved records are read back, even beside a damaged one.
 - The rest of the page: what it draws and says, the mouse, touch and keys, and which of them call off a harvest. No test listens to the sound.
 
+Speed is measured by hand. In headless Chromium on four cores, each of the 600 trail orchards opened in under 0.2 s from another orchard. With all 600 saved, a Knotty one loaded afresh in under 0.4 s, and the Orchards dialog or a trail's list opened in under 0.3 s.
+
 The browser can still lose a best: if its storage is cleared or full, if it's killed just after a save, or if two tabs save within a few milliseconds. A damaged record costs only its own orchard, but if the saved text is no longer a JSON map of records, they all start afresh. Either way the old text is set aside in storage, as `orchards.replaced` or `orchards.unread`.
 
 ## Where things are
 
-All of it is in site/src.
+The page is in site/src. scripts/find_trail_seeds.stet is the search that chose the trails' seeds.
 
 | For | Files |
 |-|-|
-| The rules, with no page in them | geometry, ladder, orchard, plan, harvest, hand, solver, hints, notation, round, records |
+| The rules, with no page in them | geometry, ladder, orchard, plan, harvest, hand, solver, grab, grade, hints, notation, round, records |
 | The longer proofs | those that end in _proofs |
-| The orchards | season, wild, puzzle |
+| The orchards | season, wild, trail, trail_seeds, puzzle |
 | The page's state | game, pointer, keys, progress, sound |
-| The picture | board, scenery, drawing, crew, and those that end in _picture |
-| The rest of the page | app, advice, wording, panel, scorecard, gallery, help |
+| The picture | board, scenery, drawing, crew, baskets, and those that end in _picture |
+| The rest of the page | app, advice, wording, panel, scorecard, gallery, trail_list, help |
 
 It uses Stet's look, icons, dialog, shortcuts and extra/undo. It leaves out these parts:
 
-- toasts and tooltips, since the line under the board explains a move without covering the orchard;
+- toasts and tooltips, since the line of advice explains a move without covering the orchard;
 - extra/zoomable, since the orchard fits a phone and a drag is needed for the ladders;
-- extra/data_table, since the pickers are a list of five at most, with nothing to sort or filter.
+- extra/data_table, since the pickers are a list of five at most, and a trail is a grid of numbered links, with nothing to sort or filter;
+- tabs, since all three trails show at once;
+- list_keys, since it moves along one axis, and a trail's list has two.
