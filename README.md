@@ -11,6 +11,10 @@ It's written in Stet, whose pages are experimental, and has been tried only in C
     stet prove
     stet release        # writes a static site to site/dist
 
+## A question for the owner
+
+What should happen to a friend's ladder that can't stand? The ticket doesn't list one that would tangle with the player's or share a stone, nor a link that was edited to name stones in a line or too far apart. Standing it would break rules 1 to 3, and making room would move the player's ladders. So it's left down, and the advice gives its letters and the reason, as in "A friend sent EGI, but it would tangle with Hazel's ladder."
+
 ## The rules
 
 1. A ladder's feet are on three firm spots, drawn as stones, that aren't in a line.
@@ -39,7 +43,23 @@ The Orchards dialog shows each trail's stars, which aren't counted in the season
 
 In a trail's list, Left and Right go by ones, Up and Down by tens, and Home and End to its ends.
 
-Every link, old or new, always gives the same orchard. A trail orchard grows as a wild one does, from a seed in trail_seeds.stet, so neither those seeds nor wild.stet's orchards may change.
+Every link, old or new, always gives the same orchard. A trail orchard grows as a wild one does, from a seed in trail_seeds.stet, so neither those seeds nor wild.stet's orchards may change. A trail isn't ordered by difficulty within its grade, and its order is settled.
+
+## Sending a ladder
+
+The link button in a standing ladder's row copies the orchard's full address, with `&ladder=` and the stones' letters in alphabetical order. The advice says "Link copied.", or shows the link if the browser won't copy it, until the next move or the end of a harvest. The ladders, any feet in hand and any harvest carry on.
+
+Opening the link stands that ladder with those that the player had left there, for the first picker who's waiting. It's one move, which is saved and can be undone, and it earns nothing until the harvest. The letters may come in any order and either case. In these cases the ladders stay as they were, and the advice gives the first that applies:
+
+1. The letters aren't three different stones of that orchard.
+2. A ladder already stands on just those stones.
+3. No picker is waiting.
+4. The ladder would break one of the rules above.
+
+The address then drops `&ladder=`, so neither a reload nor Back sends it again. If the address names no orchard, its ladder is ignored. Two things always hold:
+
+- A ladder that arrives by a link stands on the very stones that it was sent from.
+- Opening a link never moves or takes down one of the player's ladders.
 
 ## Reading the board
 
