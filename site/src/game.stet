@@ -5,6 +5,7 @@ import ./geometry { Point }
 import ./hand { Hand }
 import ./hints { Hint }
 import ./notation
+import ./nudge { Arrival }
 import ./plan { Picker, Plan, Refusal }
 import ./progress
 import ./puzzle { Puzzle }
@@ -16,7 +17,7 @@ const pick_time = 130ms
 const landing_time = 500ms
 
 // What the player was last told. A hint names a ladder's third foot only if it's asked for again.
-pub type Notice = refused(Refusal) | hint(Hint) | third_foot(Point)
+pub type Notice = refused(Refusal) | hint(Hint) | third_foot(Point) | arrived(Arrival)
 
 live addressed = Puzzle.from_key(router.query("orchard") else "")
 
@@ -66,7 +67,12 @@ task follow_address {
   if wanted_puzzle() != @puzzle { @round = saved_round() }
   @history.clear()
   let_go()
-  if @addressed is none { router.replace(@puzzle.address()) }
+  if @addressed is none {
+    router.replace(@puzzle.address())
+  } else if router.query("ladder") is some(letters) {
+    receive_ladder(letters)
+    router.replace(@puzzle.address())
+  }
 }
 
 // Another tab's move is made here too, or the next save from this one would erase it.
@@ -168,6 +174,12 @@ pub fn take_down(picker: Picker) {
   var next = copy @plan
   next.take_down(picker)
   let_go()
+  change_plan(next)
+}
+
+fn receive_ladder(letters: Str) {
+  var next = copy @plan
+  @notice = :arrived(nudge.receive(edit next, letters))
   change_plan(next)
 }
 

@@ -3,6 +3,7 @@ import ./crew
 import ./hand { Hand }
 import ./hints { Hint }
 import ./ladder { Kind, Ladder }
+import ./nudge { Arrival }
 import ./orchard { Orchard }
 import ./plan { Plan, Refusal }
 import ./round { Round }
@@ -64,6 +65,26 @@ pub fn hint(step: Hint, orchard: Orchard) -> Text {
       (first, second) = (orchard.letter_of(feet.a), orchard.letter_of(feet.b))
       "Try feet on {first} and {second}. Find the third, or ask again."
     }
+  }
+}
+
+pub fn arrival(outcome: Arrival) -> Text {
+  match outcome {
+    :stood(picker) => "A friend sent {crew.name(picker)}'s ladder."
+    :unreadable => "That link's ladder couldn't be read."
+    :already_up => "You already have that ladder."
+    :refused(letters, reason) => "A friend sent {letters}, but {obstacle(reason)}."
+  }
+}
+
+fn obstacle(reason: Refusal) -> Text {
+  match reason {
+    :none_spare => "every ladder is up"
+    :soft_ground => "a foot needs a lettered stone"
+    :foot_taken(picker) => "it would share a stone with {crew.name(picker)}'s ladder"
+    :in_a_line => "those stones are in a line"
+    :too_wide => "that's too wide to stand"
+    :tangles(picker) => "it would tangle with {crew.name(picker)}'s ladder"
   }
 }
 
