@@ -9,7 +9,7 @@
   background: var(--panel);
 }
 
-p { flex: 1; margin: 0; font-size: 1.02rem; line-height: 1.3; }
+p { flex: 1; margin: 0; font-size: 1.02rem; line-height: 1.3; overflow-wrap: anywhere; }
 .refused { background: light-dark(#fadfd2, #4a2a22); }
 
 @media (max-width: 56rem) {

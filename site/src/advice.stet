@@ -16,8 +16,17 @@ fn shown_refusal() -> Refusal? {
 fn sentence() -> Text {
   match game.phase {
     :planning => guidance()
-    :picking => "Up they go…"
-    :finished => wording.verdict(game.round)
+    :picking => link_news() else "Up they go…"
+    :finished => link_news() else wording.verdict(game.round)
+  }
+}
+
+// A link can be copied at any time, even during a harvest.
+fn link_news() -> Text? {
+  match game.notice {
+    some(:link_copied) => "Link copied."
+    some(:link_to_copy(link)) => "Copy this link: {link}"
+    else => none
   }
 }
 
@@ -28,12 +37,12 @@ fn guidance() -> Text {
     some(:hint(hint)) => wording.hint(hint, game.plan.orchard)
     some(:third_foot(spot)) => "The third foot goes on {game.plan.orchard.letter_of(spot)}."
     some(:arrived(arrival)) => wording.arrival(arrival)
-    else => wording.next_step(game.hand, game.plan)
+    else => link_news() else wording.next_step(game.hand, game.plan)
   }
 }
 
 pub view Advice() {
-  <div class="advice" class.refused={shown_refusal() is not none}>
+  <div id="advice" class="advice" class.refused={shown_refusal() is not none}>
     <p role="status">{sentence()}</p>
     if game.phase == :picking {
       <button class="small" on.click={game.skip_to_end()}>"Skip"</button>

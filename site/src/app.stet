@@ -3,6 +3,7 @@ import icons { Icon }
 import site
 import ./advice { Advice }
 import ./board { Board }
+import ./copier { BrowserCopier, Copier }
 import ./gallery { Gallery }
 import ./game
 import ./help { Help }
@@ -10,6 +11,8 @@ import ./keys
 import ./panel { Panel }
 import ./progress
 import ./sound
+
+with Copier = BrowserCopier {}
 
 const config = site.Config { base: "./" }
 

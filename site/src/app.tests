@@ -46,10 +46,11 @@ test "a daily or wild orchard shows its grade beside its caption, and the season
   expect tab.texts(css(".caption > *")).join(", ") == caption
 }
 
-test "How to play explains each grade" {
+test "How to play explains each grade, and how to send a ladder" {
   tab = open_quietly("/")
   tab.click("How to play")
   expect tab.texts(css(".grades b")) == ["Gentle:", "Tricky:", "Knotty:"]
+  expect tab.has_text(css("dialog"), "press the link button in a ladder's row")
 }
 
 test "on a phone that's on its side, the advice and the whole board show together" {

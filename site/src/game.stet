@@ -1,9 +1,12 @@
 // The orchard that's open, the ladders in it, and the harvest as it plays out.
+import browser
 import router
 import extra/undo
+import ./copier { Copier }
 import ./geometry { Point }
 import ./hand { Hand }
 import ./hints { Hint }
+import ./ladder { Ladder }
 import ./notation
 import ./nudge { Arrival }
 import ./plan { Picker, Plan, Refusal }
@@ -17,7 +20,7 @@ const pick_time = 130ms
 const landing_time = 500ms
 
 // What the player was last told. A hint names a ladder's third foot only if it's asked for again.
-pub type Notice = refused(Refusal) | hint(Hint) | third_foot(Point) | arrived(Arrival)
+pub type Notice = refused(Refusal) | hint(Hint) | third_foot(Point) | arrived(Arrival) | link_copied | link_to_copy(Text)
 
 live addressed = Puzzle.from_key(router.query("orchard") else "")
 
@@ -109,11 +112,17 @@ action play_harvest() {
   await sleep(climb_time)
   while @round.pick_one() { await sleep(pick_time) }
   await sleep(landing_time)
-  @round.finish()
+  finish_harvest()
 }
 
 pub fn skip_to_end() {
   play_harvest.stop()
+  finish_harvest()
+}
+
+// The verdict takes the place of any word about a link that was copied during the harvest.
+fn finish_harvest() {
+  @notice = none
   @round.finish()
 }
 
@@ -175,6 +184,12 @@ pub fn take_down(picker: Picker) {
   next.take_down(picker)
   let_go()
   change_plan(next)
+}
+
+pub fn copy_link(ladder: Ladder) {
+  page = "{window.origin}{window.location.pathname}"
+  link = "{page}{@puzzle.address()}&ladder={nudge.write(@plan.orchard, ladder)}"
+  @notice = if await Copier.write(link) is :copied { :link_copied } else { :link_to_copy(link) }
 }
 
 fn receive_ladder(letters: Str) {

@@ -1,8 +1,11 @@
 // Sending a ladder and opening its link, as the two players see them.
 import test_tabs { BrowserTab, css, open_blank_tab, wait }
-import ./playing { advice, choose, crew_counts, open_quietly, tally }
+import ./copier { Copier }
+import ./playing { advice, choose, held_spots, open_quietly, tally }
 
 with test_tabs
+
+const origin = "https://page.test"
 
 // The letters under each picker's feet on the board, or "" for one who's waiting.
 fn stones(tab: BrowserTab) -> List<Text> {
@@ -110,4 +113,93 @@ test "the ladder arrives even when nothing can be saved" {
   tab.set_storage_full(true)
   tab.visit("/?orchard=5&ladder=EGI")
   expect stones(tab) == ["BCD", "EGI", ""] and advice(tab) == "A friend sent Rowan's ladder."
+}
+
+test "each standing ladder has a button that copies its link" {
+  tab = open_quietly("/?orchard=5")
+  choose(tab, "BCD IEG")
+  tab.click("Copy a link to Rowan's ladder")
+  expect tab.copied() == "{origin}/?orchard=5&ladder=EGI" and advice(tab) == "Link copied."
+  expect stones(tab) == ["BCD", "EGI", ""] and tab.address() == "/?orchard=5"
+  expect not tab.is_visible("Copy a link to Olive's ladder")
+  tab.click("Copy a link to Hazel's ladder")
+  expect tab.copied() == "{origin}/?orchard=5&ladder=BCD"
+
+  // Copying isn't a move.
+  tab.click("Undo")
+  expect stones(tab) == ["BCD", "", ""]
+  expect advice(tab) == "Choose three lettered stones to stand Rowan's ladder under the fruit."
+}
+
+test "a harvest carries on when a link is copied, and ends with its verdict" {
+  tab = open_quietly("/?orchard=5")
+  choose(tab, "BCD IEG")
+  tab.click("Send up the pickers")
+  wait(500ms)
+  tab.click("Copy a link to Rowan's ladder")
+  expect tab.copied() == "{origin}/?orchard=5&ladder=EGI" and advice(tab) == "Link copied."
+  if each(true, false) { tab.click("Skip") } else { wait(10s) }
+  expect tally(tab)[0] == "11 of 21 picked" and tab.count(css(".target.won")) == 1
+  expect advice(tab) == "A fair harvest, and one star. The crew could pick 8 more."
+
+  tab.click("Copy a link to Hazel's ladder")
+  expect advice(tab) == "Link copied." and tally(tab)[0] == "11 of 21 picked"
+  expect tab.is_visible("Your best: 11")
+}
+
+test "with a foot lifted, the link has the stones that the ladder still stands on" {
+  tab = open_quietly("/?orchard=5")
+  choose(tab, "BCD IEG G")
+  tab.click("Copy a link to Rowan's ladder")
+  expect tab.copied() == "{origin}/?orchard=5&ladder=EGI" and advice(tab) == "Link copied."
+  expect held_spots(tab) == ["E", "I"]
+}
+
+test "a friend gets the ladder on the same stones, in every kind of orchard" {
+  tab = open_quietly("/?orchard={each("12", "tricky-200", "2027-01-08", "wild-4294967295")}&a=b#c")
+  for _ in 0..2 { playing.follow_hint(tab) }
+  tab.click("Copy a link to Rowan's ladder")
+  address = tab.copied()?.strip_prefix(origin) else panic("the link is to this site")
+  friend = test_tabs.open_tab(address, browser: "friend")
+  expect friend.texts(css(".caption")) == tab.texts(css(".caption"))
+  expect stones(friend)[0] == stones(tab)[1] and friend.count(css(".ladder")) == 1
+}
+
+type RefusingCopier {}
+
+RefusingCopier is Copier {
+  fn write(self, _text: Str) -> Copier.write { :refused }
+}
+
+test "the link is shown if the browser won't copy it" with Copier = RefusingCopier {} {
+  tab = open_quietly("/?orchard=5")
+  choose(tab, "BCD IEG")
+  if each(false, true) { tab.click("Send up the pickers") }
+  tab.click("Copy a link to Rowan's ladder")
+  expect advice(tab) == "Copy this link: {origin}/?orchard=5&ladder=EGI"
+}
+
+test "a mouse that's resting on a stone doesn't hide the answer" {
+  tab = open_quietly("/?orchard=5")
+  choose(tab, "BCD EI")
+  tab.focus("Copy a link to Hazel's ladder")
+  tab.point_at(css(".board"), 1100.0, 400.0)  // That's stone H.
+  expect advice(tab).starts_with("Too wide.")
+  tab.press("enter")
+  expect advice(tab) == "Link copied."
+}
+
+test "on a small phone, a finger can copy the last picker's link and see the answer" {
+  set_time_limit(120s)
+  (width, height) = each((320, 568), (568, 320), (667, 375))
+  tab = open_blank_tab()
+  tab.add_touch_screen()
+  tab.resize(width, height)
+  tab.store(:local, "orchards", `{"by_key":{"knotty-200":{"ladders":["DEJ","AHN","LPQ","BFK"]}}}`)
+  tab.visit("/?orchard=knotty-200&ladder=MRT")
+  tab.tap("Copy a link to Ivy's ladder")
+  expect tab.copied() == "{origin}/?orchard=knotty-200&ladder=MRT" and advice(tab) == "Link copied."
+  answer = tab.bounding_box(css(".advice p"))
+  expect answer.y >= 0.0 and answer.y + answer.height <= F64(height)
+  expect not tab.overflows_horizontally(css("html"))
 }

@@ -4,20 +4,25 @@ small { display: block; color: var(--muted-foreground); }
 
 .tools { display: flex; justify-content: space-between; }
 
+/* A ladder's size runs under the name and the count, so it fits on one line beside two buttons. */
 .crew li {
-  display: flex;
+  display: grid;
+  grid-template: "icon name count . ." auto "icon size size . ." auto / auto 1fr auto auto auto;
   align-items: center;
-  gap: 0.6rem;
+  column-gap: 0.6rem;
   margin: 0;
   padding: 0.3rem 0;
   border-top: 1px solid var(--panel);
   line-height: 1.2;
 }
 
-.crew div { flex: 1; }
+.crew li > :global(svg) { grid-area: icon; }
+.crew strong { grid-area: name; }
+.crew small { grid-area: size; }
+.crew button { grid-row: span 2; }
 .crew .idle > :global(svg) { opacity: 0.55; }
-.count { color: var(--muted-foreground); white-space: nowrap; }
-.count b { color: var(--foreground); font: 700 1.25rem var(--font-heading); }
+.count { grid-area: count; color: var(--muted-foreground); white-space: nowrap; }
+.count b { color: var(--foreground); font: 700 1.25rem / 1 var(--font-heading); }
 
 section { padding-top: 0.7rem; border-top: 1px solid var(--panel); }
 h3 { margin: 0 0 0.4rem; font-size: 1.1rem; font-style: italic; font-weight: 400; }

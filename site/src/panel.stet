@@ -7,6 +7,7 @@ import ./harvest
 import ./ladder { Kind, Ladder }
 import ./plan { Picker }
 import ./scorecard { Scorecard }
+import ./pointer
 import ./wording
 
 pub view Panel() {
@@ -50,12 +51,17 @@ view Tools() {
 view CrewRow(picker: Picker, standing: Ladder?) {
   <li class.idle={standing is none}>
     <PickerIcon picker={picker}/>
-    <div>
-      <strong>{crew.name(picker)}</strong>
-      <small>{standing.map(wording.size) else "Waiting with a ladder"}</small>
-    </div>
-    if standing is not none {
+    <strong>{crew.name(picker)}</strong>
+    <small>{standing.map(wording.size) else "Waiting with a ladder"}</small>
+    if standing is some(ladder) {
       <span class="count"><b>"{harvest.basket(game.plan, picker).size}"</b>" fruit"</span>
+      <button
+        class="ghost icon small"
+        aria-label="Copy a link to {crew.name(picker)}'s ladder"
+        on.click={await copy_link(ladder)}
+      >
+        <Icon name={icons.link}/>
+      </button>
       <button
         class="ghost icon small"
         aria-label="Take down {crew.name(picker)}'s ladder"
@@ -65,6 +71,14 @@ view CrewRow(picker: Picker, standing: Ladder?) {
       </button>
     }
   </li>
+}
+
+// The answer is in the line of advice. A mouse that's resting on a stone would hide it behind a
+// preview, and a small phone may have scrolled past it.
+fn copy_link(ladder: Ladder) {
+  pointer.leave()
+  await game.copy_link(ladder)
+  Window.scroll_into_view("advice")
 }
 
 view HeightKey() {
