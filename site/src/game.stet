@@ -20,7 +20,13 @@ const pick_time = 130ms
 const landing_time = 500ms
 
 // What the player was last told. A hint names a ladder's third foot only if it's asked for again.
-pub type Notice = refused(Refusal) | hint(Hint) | third_foot(Point) | arrived(Arrival) | link_copied | link_to_copy(Text)
+pub type Notice =
+  | refused(Refusal)
+  | hint(Hint)
+  | third_foot(Point)
+  | arrived(Arrival)
+  | link_copied
+  | link_to_copy(Text)
 
 live addressed = Puzzle.from_key(router.query("orchard") else "")
 

@@ -5,35 +5,56 @@ import test_tabs { BrowserTab, css, wait }
 import ./crew
 import ./model { Feet }
 import ./orchard { Orchard }
-import ./playing { crew_counts, open_quietly, tally }
+import ./playing { crew_counts, open_quietly, stones, tally }
 import ./samples { orchard_at }
 
-type Step = stand | take_down | undo | redo | send | skip | wait_it_out | change_orchard | reload
+type Step =
+  | stand
+  | take_down
+  | undo
+  | redo
+  | send
+  | skip
+  | wait_it_out
+  | change_orchard
+  | reload
+  | copy_link
+  | open_link
 
 // Some come up more often, so that there are ladders to harvest and harvests to interrupt.
 const steps: List<Step> = Step.all + [Step.stand, :stand, :stand, :send, :send]
 
-data Plot { name: Text, orchard: Orchard, ladders: List<Feet?>, best: Int = 0 }
+data Plot { orchard_key: Text, name: Text, orchard: Orchard, ladders: List<Feet?>, best: Int = 0 }
 
 fn Plot.new(key: Str, name: Str) -> Plot {
   orchard = orchard_at(key)
-  Plot { name, orchard, ladders: List.filled(orchard.ladder_count, none) }
+  Plot { orchard_key: key, name, orchard, ladders: List.filled(orchard.ladder_count, none) }
 }
 
 fn Plot.baskets(self) -> List<Int> {
   @ladders.filter_map(feet => model.fruit_count(@orchard, try feet))
 }
 
+fn Plot.any_stance(self, edit rng: Rng) -> Feet {
+  spots = rng.sample(@orchard.spots, 3)
+  [spots[0], spots[1], spots[2]]
+}
+
+fn Plot.allows(self, feet: Feet) -> Bool {
+  is_clear = not @ladders.any(ladder => ladder is some(other) and model.tangle(feet, other))
+  is_clear and model.can_stand(feet)
+}
+
 fn Plot.free_stance(self, edit rng: Rng) -> Feet? {
   for _ in 0..50 {
-    spots = rng.sample(@orchard.spots, 3)
-    feet = [spots[0], spots[1], spots[2]]
-    is_clear = not @ladders.any(ladder => ladder is some(other) and model.tangle(feet, other))
-    if is_clear and model.can_stand(feet) { return feet }
+    feet = @any_stance(edit rng)
+    if @allows(feet) { return feet }
   }
 
   none
 }
+
+fn Plot.letters(self, feet: Feet) -> List<Text> { feet.map(foot => @orchard.letter_of(foot)) }
 
 data Notebook {
   open: Plot,
@@ -77,7 +98,7 @@ fn Notebook.play(edit self, step: Step, tab: BrowserTab, edit rng: Rng) {
     :stand => {
       picker = @open.ladders.find(none) else return
       feet = @open.free_stance(edit rng) else return
-      playing.choose(tab, feet.map(foot => @open.orchard.letter_of(foot)).join(""))
+      playing.choose(tab, @open.letters(feet).join(""))
       @set_ladder(picker, feet)
     }
     :take_down => {
@@ -121,6 +142,21 @@ fn Notebook.play(edit self, step: Step, tab: BrowserTab, edit rng: Rng) {
       tab.reload()
       self = Notebook { open: @open, other: @other }
     }
+    :copy_link => {
+      picker = rng.below(@open.ladders.size)
+      feet = @open.ladders[picker] else return
+      tab.click("Copy a link to {crew.name(picker)}'s ladder")
+      ending = "?orchard={@open.orchard_key}&ladder={@open.letters(feet).sorted().join("")}"
+      expect tab.copied()?.ends_with(ending) == true
+    }
+    :open_link => {
+      free = if rng.below(2) == 0 { @open.free_stance(edit rng) } else { none }
+      feet = free else @open.any_stance(edit rng)
+      tab.visit("/?orchard={@open.orchard_key}&ladder={@open.letters(feet).join("")}")
+      self = Notebook { open: @open, other: @other }
+      picker = @open.ladders.find(none) else return
+      if @open.allows(feet) { @set_ladder(picker, feet) }
+    }
   }
 }
 
@@ -128,6 +164,9 @@ fn Notebook.check(self, tab: BrowserTab) {
   (picked, crop_size) = (@open.baskets().sum(), @open.orchard.crop.size)
   expect tab.texts(css("h2")) == [@open.name]
   expect crew_counts(tab) == @open.baskets().map(size => "{size}")
+  expect stones(tab) == @open.ladders.map(
+    standing => standing.map(feet => @open.letters(feet).sorted().join("")) else ""
+  )
   expect tally(tab)[0] == match @phase {
     :planning => "{picked} of {crop_size} in reach"
     :picking => "{min(picked, 1)} of {crop_size} picked"
@@ -145,7 +184,7 @@ test "what's shown and saved follows the ladders through any game" with test_tab
   var rng = random.new(each(0..4))
   var notebook = Notebook { open: Plot("4", "Plum High"), other: Plot("2", "Elbow Room") }
   tab = open_quietly("/?orchard=4")
-  for _ in 0..80 {
+  for _ in 0..90 {
     notebook.play(steps[rng.below(steps.size)], tab, edit rng)
     notebook.check(tab)
   }

@@ -1,16 +1,11 @@
 // Sending a ladder and opening its link, as the two players see them.
-import test_tabs { BrowserTab, css, open_blank_tab, wait }
+import test_tabs { css, open_blank_tab, wait }
 import ./copier { Copier }
-import ./playing { advice, choose, held_spots, open_quietly, tally }
+import ./playing { advice, choose, held_spots, open_quietly, stones, tally }
 
 with test_tabs
 
 const origin = "https://page.test"
-
-// The letters under each picker's feet on the board, or "" for one who's waiting.
-fn stones(tab: BrowserTab) -> List<Text> {
-  List.filled_by(tab.count(css(".crew li")), i => tab.texts(css(".spot.shirt-{i}")).join(""))
-}
 
 test "a link stands its ladder, which is saved and earns nothing until the harvest" {
   tab = open_quietly("/?orchard=5&ladder={each("EGI", "gIe")}")

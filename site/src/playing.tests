@@ -17,6 +17,11 @@ pub fn choose(tab: BrowserTab, letters: Str) {
 // The corners of the one ladder that's drawn.
 pub fn drawn_feet(tab: BrowserTab) -> Text? { tab.attribute(css(".ladder .footprint"), "points") }
 
+// The letters under each picker's feet on the board, or "" for one who's waiting.
+pub fn stones(tab: BrowserTab) -> List<Text> {
+  List.filled_by(tab.count(css(".crew li")), i => tab.texts(css(".spot.shirt-{i}")).join(""))
+}
+
 pub fn held_spots(tab: BrowserTab) -> List<Text> { tab.texts(css(".spot[aria-pressed=true]")) }
 
 pub fn advice(tab: BrowserTab) -> Text { tab.texts(css(".advice p")).join("") }
