@@ -29,8 +29,9 @@ pub view Help(on.close) {
         "triangle, unless it hangs too high. The best harvest that's possible earns three stars."
       </li>
     </ol>
-    <p>"To nudge a friend who's stuck, press the link button in a ladder's row and send them the link, "
-      "which stands just that ladder in their orchard."</p>
+    <p>
+      "To nudge a friend who's stuck, press the link button in a ladder's row and send them the link, " "which stands just that ladder in their orchard."
+    </p>
     <h3>"Grades"</h3>
     <p>
       "Suppose that you never plan ahead, and stand each ladder in turn wherever it picks the most. "

@@ -50,6 +50,7 @@ pub fn Plan.picker_with_foot(self, spot: Point) -> Picker? {
 pub fn Plan.try_stance(self, picker: Picker, a: Point, b: Point, c: Point) -> Ladder fails Refusal {
   claim succeeds == @has_room(picker, a, b, c)
   claim if succeeds { Triangle.through(a, b, c) == result.feet }
+  claim never (fails :none_spare)
 
   // A refusal that blames another ladder names one that's really in the way.
   claim if fails :tangles(neighbor) {
@@ -100,6 +101,7 @@ pub fn Plan.stand(edit self, picker: Picker, a: Point, b: Point, c: Point) fails
   }
 
   claim @differs_only_for(picker, old self)
+  claim never (fails :none_spare)
 
   @ladders[picker] = @try_stance(picker, a, b, c)
 }
