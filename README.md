@@ -47,7 +47,7 @@ Every link, old or new, always gives the same orchard. A trail orchard grows as 
 
 ## Sending a ladder
 
-The link button in a standing ladder's row copies the orchard's full address, with `&ladder=` and the stones' letters in alphabetical order. The advice says "Link copied.", or shows the link if the browser won't copy it, until the next move or the end of a harvest. The ladders, any feet in hand and any harvest carry on.
+The link button in a standing ladder's row copies the orchard's full address, with `&ladder=` and the stones' letters in alphabetical order. The advice says "Link copied.", or shows the link if the browser won't copy it, until the next move or the end of a harvest. The page scrolls to the advice if it's out of sight. The ladders, any feet in hand and any harvest carry on.
 
 Opening the link stands that ladder with those that the player had left there, for the first picker who's waiting. It's one move, which is saved and can be undone, and it earns nothing until the harvest. The letters may come in any order and either case. In these cases the ladders stay as they were, and the advice gives the first that applies:
 
@@ -88,6 +88,12 @@ A ladder's feet have its picker's color. Fruit in reach keeps its white ring unt
 - A daily or wild orchard's Round has a grade, which is the one that its best grab and best possible harvest give. No other Round has one (grade.stet, round.stet). A trail's caption isn't covered by this, and is tested below.
 - Given the stars of each orchard on a trail, Continue chooses by the rule above (records.stet). Looking those stars up and totaling them are only tested.
 
+**A ladder in a link** (nudge.stet)
+
+- A ladder's letters are capitals in alphabetical order. In the same orchard they can always be read, and a ladder that they stand is on the very stones that it was sent from.
+- Whatever a link's letters are, they move no ladder and take none down. They add one just when none of the four cases above applies, for the first picker who's waiting, and otherwise the first case that applies is the one given.
+- Putting the letters in an address, taking them out of one, and the words of the advice are only tested. So is which rule is blamed in the fourth case.
+
 **The page's state**
 
 - The page keeps one Round, whose ladders and best possible harvest are those of its orchard. Its count is never more than the harvest of the ladders now standing, and is exactly that once the pickers finish. Changing the ladders calls the harvest off (round.stet).
@@ -109,7 +115,8 @@ The proofs are about calls that return, so they don't rule out a panic or a long
 - Next orchard's order, from the first of the season to the last of the trails.
 - No basket hangs under fruit that's left, for random plans in the season and on the trails.
 - A wild orchard has plenty to pick, and no stone or molehill shares a point with anything.
-- The page opens the orchard that its address names, shows the Round's figures, and saves at the right moments. Random games, in one tab and in two, are compared with the model after every step (game.tests).
+- The page opens the orchard that its address names, shows the Round's figures, and saves at the right moments. Random games, in one tab and in two, with links copied and opened along the way, are compared with the model after every step (game.tests).
+- A friend's ladder is saved, can be undone and is dropped from the address. Copying a link leaves the ladders and the harvest alone, and shows the link when a stand-in for the clipboard refuses (nudge_page.tests). The link of a site that's served from a folder was checked by hand.
 - The saved records are read back, even beside a damaged one.
 - The rest of the page: what it draws and says, the mouse, touch and keys, and which of them call off a harvest. No test listens to the sound.
 
@@ -123,10 +130,10 @@ The page is in site/src. scripts/find_trail_seeds.stet is the search that chose 
 
 | For | Files |
 |-|-|
-| The rules, with no page in them | geometry, ladder, orchard, plan, harvest, hand, solver, grab, grade, hints, notation, round, records |
+| The rules, with no page in them | geometry, ladder, orchard, plan, harvest, hand, solver, grab, grade, hints, notation, nudge, round, records |
 | The longer proofs | those that end in _proofs |
 | The orchards | season, wild, trail, trail_seeds, puzzle |
-| The page's state | game, pointer, keys, progress, sound |
+| The page's state | game, pointer, keys, progress, sound, copier |
 | The picture | board, scenery, drawing, crew, baskets, and those that end in _picture |
 | The rest of the page | app, advice, wording, panel, scorecard, gallery, trail_list, help |
 
