@@ -6,8 +6,8 @@ import ./game
 import ./harvest
 import ./ladder { Kind, Ladder }
 import ./plan { Picker }
-import ./scorecard { Scorecard }
 import ./pointer
+import ./scorecard { Scorecard }
 import ./wording
 
 pub view Panel() {
