@@ -67,11 +67,16 @@ A ladder's feet have its picker's color. Fruit in reach keeps its white ring unt
 
 ## What's proved
 
+A *stance* is three stones for a ladder's feet, and a *plan* is all of the ladders that stand in an orchard.
+
+The proofs cover the rules as one tab works them out. They don't cover what the page draws and says, how it takes clicks and keys, or the browser's storage, which [can lose a save](#what-can-be-lost). Nor do they rule out a crash or a long wait.
+
 **Ladders**
 
 - Every plan has one ladder at most for each picker, and keeps rules 1 and 3. A stance is accepted just when it's on firm spots, not in a line, not too wide and apart from the others. A refused one changes nothing, and moving one ladder never moves another (plan.stet).
-- A stance that's refused as tangled, or for a taken foot, really meets the ladder that it blames (plan.stet). With a ladder to spare, a first or second foot is refused only if no stance could be made of it (hand.stet). Which reason is given for any other refusal is only tested.
-- A first choice of stone starts a spare ladder or lifts the foot that's there, so a new ladder never replaces a standing one (hand.stet).
+- When a third foot is refused for tangling or sharing a stone, the ladder that's blamed is really in the way (plan.stet). The reason that's given for any other refusal is only tested.
+- With a ladder to spare, its first or second foot is refused only if no stance could be made of it (hand.stet).
+- A new ladder never replaces a standing one: the first stone that's chosen starts a spare ladder, lifts the foot that's there, or is refused (hand.stet). That a standing foot can always be lifted is only tested.
 - A ladder's height and the kinds of fruit that it reaches follow rule 2, so a wider one is never taller (ladder.stet).
 - "Inside or on" means just what it should: the point is a weighted average of the corners. Triangles are called apart just when they share no ground, even at fractions of a pace (geometry_proofs.stet, tangle_proofs.stet).
 
@@ -80,27 +85,27 @@ A ladder's feet have its picker's color. Fruit in reach keeps its white ring unt
 - No orchard has two fruit on one point, whatever its map or seed (orchard.stet).
 - The harvest is exactly the fruit of the crop that's over a tall enough ladder, each taken once. A basket has exactly what its own ladder reaches, and the baskets together are the harvest (harvest.stet).
 - The best possible harvest is just that: some plan picks it, and no plan picks more (solver.stet, solver_proofs.stet). Stars follow the shares above (harvest.stet), so a finished harvest has three just when no plan picks more (round.stet).
-- Given that best, each hint is true. It says "ready" just when the plan reaches it, and asks for a ladder to be moved only if one has to be. The one that it names is among the fewest that have to move. A stance that it suggests is allowed, and part of a perfect plan (hints.stet). That the page passes in the right best, and that the hints get there in a few steps, is only tested.
+- A hint says that the ladders can't be bettered just when they pick the best possible harvest. It asks for a ladder to be moved only if one has to be, and names one of the fewest that have to move. A stance that it suggests is allowed, and part of a perfect plan (hints.stet). It's only tested that the hints are given the right best to aim for, and reach it in a few steps.
 
 **Grades and trails**
 
 - The best grab is just that: some grab picks it, and no way of breaking the ties picks more (grab.stet, grab_proofs.stet).
-- A daily or wild orchard's Round has a grade, which is the one that its best grab and best possible harvest give. No other Round has one (grade.stet, round.stet). A trail's caption isn't covered by this, and is tested below.
+- A daily or wild orchard's grade is the one that its best grab and best possible harvest give (grade.stet, round.stet). A trail orchard's grade and other promises aren't proved, but all 600 are tested.
 - Given the stars of each orchard on a trail, Continue chooses by the rule above (records.stet). Looking those stars up and totaling them are only tested.
 
 **A ladder in a link** (nudge.stet)
 
-- A ladder's letters are capitals in alphabetical order. In the same orchard they can always be read, and a ladder that they stand is on the very stones that it was sent from.
-- Whatever a link's letters are, they move no ladder and take none down. They add one just when none of the four cases above applies, for the first picker who's waiting, and otherwise the first case that applies is the one given.
-- Putting the letters in an address, taking them out of one, and the words of the advice are only tested. So is which rule is blamed in the fourth case.
+- A link's letters are written as capitals in alphabetical order, and can always be read in the same orchard. A ladder that they stand is on the very stones that it was sent from.
+- Whatever the letters are, they move none of the ladders that the tab has loaded, and take none down.
+- They add a ladder, for the first picker who's waiting, just when none of the four cases under "Sending a ladder" applies. Otherwise the first case that applies is the one given. Which rule is blamed in the fourth is only tested.
+- Putting the letters in an address, taking them out of one, and loading and saving the player's ladders are only tested.
 
-**The page's state**
+**Counting and saving**
 
-- The page keeps one Round, whose ladders and best possible harvest are those of its orchard. Its count is never more than the harvest of the ladders now standing, and is exactly that once the pickers finish. Changing the ladders calls the harvest off (round.stet).
-- Saving a finished round raises its orchard's best and stars to those of its harvest. No save lowers a best, takes a star away or touches another orchard's record (records.stet). The compiler checks that only the two saves in progress.stet and the sound switch write to a storage slot (app.stet). That those two do nothing else to the records is only tested.
-- Ladders that are written down read back as the same plan (notation.stet). An orchard's key reads back as that orchard, so no two share a record (puzzle.stet).
-
-The proofs are about calls that return, so they don't rule out a panic or a long wait. They stop at the Round and the records, and don't cover the views, the handlers or the browser's storage.
+- The ladders and the best possible harvest are always those of the open orchard. The count of picked fruit is never more than the standing ladders reach, and is exactly that once the pickers finish. Changing the ladders calls the harvest off (round.stet).
+- Recording a finished harvest raises its orchard's best and stars to match, if they were lower. Recording a harvest or a move never lowers a best, takes a star away or changes another orchard's record, among the records that the tab has read (records.stet).
+- Only saving a move, saving a harvest and the sound switch write to storage (app.stet). That those two saves do nothing but record is only tested.
+- A plan's ladders, written as letters for saving, read back as the same plan (notation.stet). Each orchard has a name of its own in addresses and saves, so no two share a record (puzzle.stet).
 
 ## What's checked as it runs
 
@@ -122,7 +127,11 @@ The proofs are about calls that return, so they don't rule out a panic or a long
 
 Speed is measured by hand. In headless Chromium on four cores, each of the 600 trail orchards opened in under 0.2 s from another orchard. With all 600 saved, a Knotty one loaded afresh in under 0.4 s, and the Orchards dialog or a trail's list opened in under 0.3 s.
 
-The browser can still lose a best: if its storage is cleared or full, if it's killed just after a save, or if two tabs save within a few milliseconds. A damaged record costs only its own orchard, but if the saved text is no longer a JSON map of records, they all start afresh. Either way the old text is set aside in storage, as `orchards.replaced` or `orchards.unread`.
+## What can be lost
+
+The browser can lose a best or a ladder if its storage is cleared or full, if it's killed within a minute of a save, or if two tabs save within a few milliseconds. Opening a ladder's link can also erase what another tab saved in the last tenth of a second or so, which is an open bug (REVIEWS.md).
+
+A damaged record costs only its own orchard, but if the saved text is no longer a JSON map of records, they all start afresh. Either way the old text is set aside in storage, as `orchards.replaced` or `orchards.unread`.
 
 ## Where things are
 
