@@ -37,3 +37,46 @@ All of it was on the built site, served from a folder, in headless Chromium, aga
 - Back after a link, a frozen tab, Clear in one tab and Undo in another, dialogs and links during a harvest, full storage, damaged records, and a clipboard that refuses.
 
 Not tried: other browsers, a real phone, a screen reader or the sound.
+
+## 2027-01-08, second review, of 1493dcf
+
+Two bugs, both in how the page is shown. Neither loses data, and no rule of the puzzle was found broken. The code hasn't changed since the review above, so its bug is still open.
+
+### Bug 1: on a small phone that's on its side, the board fills the screen and a swipe won't scroll past it
+
+With a touch screen at 568 by 320, open `?orchard=1`. Swipe slowly up from the title, and then swipe up on the board to reach stones D and E and "Send up the pickers".
+
+- Right: the whole board and the advice show together. README.md says that they do "in a short, wide window, such as a phone on its side", and that "the orchard fits a phone". At the least, an ordinary swipe should reach the rest of the page.
+- Seen: the board is 431 px tall on a 320 px screen, and the advice is under it. The first swipe scrolls 110 px, and five more, at different places on the board, scroll nothing. D, E, the advice and the panel stay off the screen. Once the title has gone, a swipe scrolls only from the 9 px margin at either side.
+- A swipe that begins on a foot drags it. With ADE standing and the page scrolled 200 px, a swipe up from D to C left ACE standing, and 11 in reach in place of 16.
+- A friend's link opens with its advice 266 px below the bottom of the screen.
+
+The swipes fail in the same way at 598 by 336 and 639 by 360, while 640 by 360 is fine. They also fail at 844 by 390, the size that the trails' ticket named, if the browser's font size is 22 or 24 px. At 20 px it's fine. Turning the phone upright gets round it.
+
+### Bug 2: in a high-contrast theme, the Sound button is invisible while sound is on
+
+Open any orchard with forced colors on, as in Windows' contrast themes. This was Chromium's emulation of `forced-colors: active`, with nothing saved.
+
+- Right: the Sound button shows beside Orchards and How to play. Sound starts on, and this is the page's only way to turn it off.
+- Seen: there's a blank where it should be. Its icon and border are white on white in the light theme, and black on black in the dark one. It still works, and shows when the mouse is over it or once sound is off.
+
+### For the owner to decide
+
+- **Doing what a hint seems to say undoes it.** In `?orchard=1`, Hint says "Try feet on A and E. Find the third, or ask again." Those two are already in hand, so a click on A takes A back and removes the hint, and a click on E leaves nothing in hand.
+
+### What was tried
+
+These were on the built site in headless Chromium, and only the above went wrong.
+
+- The layout in 25 window sizes, most of them short or narrow, and with larger fonts. Swiping, and turning the phone during a drag.
+- Keys after a button that has the focus is disabled or removed, and under two dialogs. Caps Lock, the keys of six other layouts, Tab's order, and the names in the accessibility tree. Only Latin letters choose a stone.
+- Double clicks, a pen, a release outside the window, a second mouse button or a key during a drag, and Undo and Redo past their 200 steps.
+- Back and Forward to a page that the browser kept alive, after a link and during a harvest. A harvest that ends in a hidden tab while another saves.
+- Storage that's blocked altogether. The game plays on, and says that it can't save.
+- Links from a site at `index.html`, under another name, in a folder with a space, and on plain HTTP, where the copied link was pasted back.
+- The day's orchard in four time zones, with Thai, Persian, Arabic and Japanese locales.
+- The notes that the page plays, and that it plays none when muted. Nobody listened to them.
+
+In tests that aren't committed, the hints led to a perfect harvest from five random plans in each of the 600 trail orchards, and wild seeds 0 to 99,999 all grew and were solved.
+
+Not tried: other browsers, a real phone, a real contrast theme or a screen reader.
