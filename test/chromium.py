@@ -49,6 +49,7 @@ class Browser:
         threading.Thread(target=self.server.serve_forever, daemon=True).start()
         self.ids = itertools.count(1)
         self.replies = {}
+        self.events = set()
         self.sending = threading.Lock()
         self.tabs = []
         self.start()
@@ -97,6 +98,8 @@ class Browser:
             for message in map(json.loads, messages):
                 if "id" in message:
                     self.replies.pop(message["id"]).set_result(message)
+                else:
+                    self.events.add((message.get("sessionId"), message["method"]))
         os.close(pipe)
 
     def call(self, method, session=None, **params):
@@ -133,6 +136,9 @@ class Tab:
 
     def call(self, method, **params):
         return self.browser.call(method, self.session, **params)
+
+    def has_heard(self, event):
+        return (self.session, event) in self.browser.events
 
     def close(self):
         self.browser.call("Target.closeTarget", targetId=self.id)
