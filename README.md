@@ -8,12 +8,9 @@ It's written in Stet, whose pages are experimental, and has been tried only in C
 
     stet run --watch    # serves the page, and prints its address
     stet test           # some of the tests need Chromium
+    stet test --scripts # also runs those in test/, which need Python 3 too
     stet prove
     stet release        # writes a static site to site/dist
-
-## A question for the owner
-
-What should happen to a friend's ladder that can't stand? The ticket doesn't list one that would tangle with the player's or share a stone, nor a link that was edited to name stones in a line or too far apart. Standing it would break rules 1 to 3, and making room would move the player's ladders. So it's left down, and the advice gives its letters and the reason, as in "A friend sent EGI, but it would tangle with Hazel's ladder."
 
 ## The rules
 
@@ -56,10 +53,23 @@ Opening the link stands that ladder with those that the player had left there, f
 3. No picker is waiting.
 4. The ladder would break one of the rules above.
 
+In the last two, the advice has the letters and the reason until the next move, as in "A friend sent EGI, but it would tangle with Hazel's ladder."
+
+Whatever another tab saves while a link opens is kept. A move that was made before its tab heard of the link counts as coming first, and links that are opened together stand in the order that they arrived. The link's ladder then joins the rest by these same rules, and the advice in its tab says what came of it.
+
 The address then drops `&ladder=`, so neither a reload nor Back sends it again. If the address names no orchard, its ladder is ignored. Two things always hold:
 
 - A ladder that arrives by a link stands on the very stones that it was sent from.
-- Opening a link never moves or takes down one of the player's ladders.
+- Opening a link never moves or takes down one of the player's ladders, or takes away a best or a star, in any orchard.
+
+## Saving
+
+Each move, each link that's opened and each new best is a save of its own in IndexedDB, and none is ever written over. A move replaces only the moves and links of its own orchard that its tab has heard of. The board appears once the saves have been read. These always hold:
+
+- A move or a finished harvest that's two seconds old outlasts a killed browser.
+- The ladders, bests and stars that earlier versions saved still count. They're read from `orchards` in localStorage, which is never changed. If a tab of such a version makes a later move, that counts too, but it can't see what this version saves.
+
+A damaged save or record costs only itself. Saved text that can't be read at all is set aside with no message, which means that it's left where it is and passed over.
 
 ## Reading the board
 
@@ -96,15 +106,16 @@ The proofs cover the rules as one tab works them out. They don't cover what the 
 **A ladder in a link** (nudge.stet)
 
 - A link's letters are written as capitals in alphabetical order, and can always be read in the same orchard. A ladder that they stand is on the very stones that it was sent from.
-- Whatever the letters are, they move none of the ladders that the tab has loaded, and take none down.
+- Whatever the letters are, they move none of the ladders that they join, and take none down. That holds for any number of saved links, whenever they were opened (saves.stet).
 - They add a ladder, for the first picker who's waiting, just when none of the four cases under "Sending a ladder" applies. Otherwise the first case that applies is the one given. Which rule is blamed in the fourth is only tested.
-- Putting the letters in an address, taking them out of one, and loading and saving the player's ladders are only tested.
+- Putting the letters in an address, taking them out of one, saving them, and standing saved links oldest first are only tested.
 
 **Counting and saving**
 
 - The ladders and the best possible harvest are always those of the open orchard. The count of picked fruit is never more than the standing ladders reach, and is exactly that once the pickers finish. Changing the ladders calls the harvest off (round.stet).
-- Recording a finished harvest raises its orchard's best and stars to match, if they were lower. Recording a harvest or a move never lowers a best, takes a star away or changes another orchard's record, among the records that the tab has read (records.stet).
-- Only saving a move, saving a harvest and the sound switch write to storage (app.stet). That those two saves do nothing but record is only tested.
+- A harvest gives a save just when it has finished, with its count and stars (saves.stet). An orchard's best and stars are the highest of its saved harvests and of what an earlier version kept, whatever else has been saved (records.stet).
+- The player's own ladders are those of the orchard's latest saved move, or with no move, those that an earlier version kept. A new save is numbered after all that its tab has read. The saves that a move replaces are just its own orchard's moves and links, and never a harvest (saves.stet). Ties, and a later move by an earlier version, are only tested.
+- Only the sound switch writes to localStorage, so what earlier versions saved is never changed (app.stet). That the page stores and removes just the saves above is only tested (progress.stet).
 - A plan's ladders, written as letters for saving, read back as the same plan (notation.stet). Each orchard has a name of its own in addresses and saves, so no two share a record (puzzle.stet).
 
 ## What's checked as it runs
@@ -122,16 +133,20 @@ The proofs cover the rules as one tab works them out. They don't cover what the 
 - A wild orchard has plenty to pick, and no stone or molehill shares a point with anything.
 - The page opens the orchard that its address names, shows the Round's figures, and saves at the right moments. Random games, in one tab and in two, with links copied and opened along the way, are compared with the model after every step (game.tests).
 - A friend's ladder is saved, can be undone and is dropped from the address. Copying a link leaves the ladders and the harvest alone, and shows the link when a stand-in for the clipboard refuses (nudge_page.tests). The link of a site that's served from a folder was checked by hand.
-- The saved records are read back, even beside a damaged one.
+- The saves and an earlier version's records are read back, even beside a damaged one.
+- In a real browser, saves that cross in two tabs both last, and each kind of save outlasts a kill (test/crossed_saves.py, link_timing.py and killed_browser.py).
 - The rest of the page: what it draws and says, the mouse, touch and keys, and which of them call off a harvest. No test listens to the sound.
 
-Speed is measured by hand. In headless Chromium on four cores, each of the 600 trail orchards opened in under 0.2 s from another orchard. With all 600 saved, a Knotty one loaded afresh in under 0.4 s, and the Orchards dialog or a trail's list opened in under 0.3 s.
+Speed is measured by hand. In headless Chromium on four cores, each of the 600 trail orchards opened in under 0.2 s from another orchard. With a move and three bests saved in each, a Knotty one loaded afresh in about 0.2 s, or in under 0.6 s with thirty bests in each, and the Orchards dialog or a trail's list opened in under 0.3 s.
 
 ## What can be lost
 
-The browser can lose a best or a ladder if its storage is cleared or full, if it's killed within a minute of a save, or if two tabs save within a few milliseconds. Opening a ladder's link can also erase what another tab saved in the last tenth of a second or so, which is an open bug (REVIEWS.md).
+These times were measured in headless Chromium on four cores.
 
-A damaged record costs only its own orchard, but if the saved text is no longer a JSON map of records, they all start afresh. Either way the old text is set aside in storage, as `orchards.replaced` or `orchards.unread`.
+- If the player moves in two tabs of one orchard, and neither has heard of the other's move, the later move's ladders are kept. A tab heard of a move after 16 ms as a rule, and 53 ms at most, in 100 tries. Links, harvests and moves in different orchards have no such gap.
+- A save is under way for about 50 ms, and a browser that's killed then can lose it. The browser asks before a tab with a save under way is closed or reloaded.
+- If storage is full or blocked, the game plays on, says that it can't save, and asks before it's closed. Clearing the browser's storage loses everything.
+- A killed browser can still undo the last minute of the sound switch, or of an earlier version's saves.
 
 ## Where things are
 
@@ -139,7 +154,7 @@ The page is in site/src. scripts/find_trail_seeds.stet is the search that chose 
 
 | For | Files |
 |-|-|
-| The rules, with no page in them | geometry, ladder, orchard, plan, harvest, hand, solver, grab, grade, hints, notation, nudge, round, records |
+| The rules, with no page in them | geometry, ladder, orchard, plan, harvest, hand, solver, grab, grade, hints, notation, nudge, round, saves, records |
 | The longer proofs | those that end in _proofs |
 | The orchards | season, wild, trail, trail_seeds, puzzle |
 | The page's state | game, pointer, keys, progress, sound, copier |

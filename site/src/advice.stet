@@ -36,7 +36,7 @@ fn guidance() -> Text {
   match game.notice {
     some(:hint(hint)) => wording.hint(hint, game.plan.orchard)
     some(:third_foot(spot)) => "The third foot goes on {game.plan.orchard.letter_of(spot)}."
-    some(:arrived(arrival)) => wording.arrival(arrival)
+    some(:arrived(arrival, _)) => wording.arrival(arrival)
     else => link_news() else wording.next_step(game.hand, game.plan)
   }
 }

@@ -16,21 +16,24 @@ with Copier = BrowserCopier {}
 
 const config = site.Config { base: "./" }
 
-// Nothing goes around these. The two saves must change the records only by the methods of Records,
-// since no claim stops them from replacing the whole value.
-claim never uses Storage.set except [progress.save_ladders, progress.save_harvest, sound.toggle]
+// A killed browser can lose a minute of Storage's texts, so only the sound switch is kept there.
+// The saves are files, and the text that earlier versions saved is never written over.
+claim never uses Storage.set except [Storage.set_file, sound.toggle]
 
 var shows_gallery = false
 var shows_help = false
 
+// Nothing can be played until the saves have been read, or a move would replace ladders unseen.
 view Page() {
-  <div class="page" on.keydown={keys.press(event)}>
+  <div class="page" on.keydown={if progress.is_loaded { keys.press(event) }}>
     <TopBar/>
-    <main>
-      <OrchardTitle/>
-      <div class="play-area"><Board key={game.puzzle.key()}/><Advice/></div>
-      <Panel/>
-    </main>
+    if progress.is_loaded {
+      <main>
+        <OrchardTitle/>
+        <div class="play-area"><Board key={game.puzzle.key()}/><Advice/></div>
+        <Panel/>
+      </main>
+    }
     if @shows_help { <Help on.close={@shows_help = false}/> }
     if @shows_gallery { <Gallery on.close={@shows_gallery = false}/> }
   </div>
@@ -57,7 +60,7 @@ view TopBar() {
 }
 
 view OrchardTitle() {
-  live best = progress.record_of(game.puzzle).best
+  live best = progress.best_in(game.puzzle)
 
   <title>"{game.level.name} · Three Legs in the Orchard"</title>
   <div class="title">

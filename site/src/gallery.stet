@@ -101,7 +101,7 @@ view Tile(puzzle: Puzzle, prefix: Str = "", on.open) {
       }
     </svg>
     <strong>{prefix}<span>{@level.name}</span></strong>
-    <StarRow stars={progress.record_of(puzzle).stars}/>
+    <StarRow stars={progress.stars_in(puzzle)}/>
   </a>
 }
 

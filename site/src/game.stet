@@ -7,7 +7,6 @@ import ./geometry { Point }
 import ./hand { Hand }
 import ./hints { Hint }
 import ./ladder { Ladder }
-import ./notation
 import ./nudge { Arrival }
 import ./plan { Picker, Plan, Refusal }
 import ./progress
@@ -20,23 +19,26 @@ const pick_time = 130ms
 const landing_time = 500ms
 
 // What the player was last told. A hint names a ladder's third foot only if it's asked for again.
+// A link has a save unless it couldn't be read.
 pub type Notice =
   | refused(Refusal)
   | hint(Hint)
   | third_foot(Point)
-  | arrived(Arrival)
+  | arrived(arrival: Arrival, save_id: Text?)
   | link_copied
   | link_to_copy(Text)
 
 live addressed = Puzzle.from_key(router.query("orchard") else "")
 
-pub var round = saved_round()
+pub var round = Round(wanted_puzzle(), [])
 pub live puzzle = @round.puzzle
 pub live level = @puzzle.level()
 pub live best_possible = @round.best_possible
 pub live plan = @round.plan
 pub live phase = @round.phase
 pub live count = @round.count()
+
+live saved = progress.ladders_in(@puzzle, @plan.orchard)
 
 pub var hand = Hand.empty
 pub var notice: Notice? = none
@@ -48,11 +50,6 @@ pub live is_perfect = @round.is_perfect()
 
 fn wanted_puzzle() -> Puzzle {
   @addressed else (progress.first_without_star() else Puzzle.numbered(1))
-}
-
-fn saved_round() -> Round {
-  wanted = wanted_puzzle()
-  Round(wanted, progress.record_of(wanted).ladders)
 }
 
 task sound_each_pick {
@@ -70,10 +67,12 @@ task reward_harvest {
 }
 
 task follow_address {
+  run while progress.is_loaded
   restart on @addressed
 
   // A new round solves its orchard, so the one that the page began with isn't made again.
-  if wanted_puzzle() != @puzzle { @round = saved_round() }
+  if wanted_puzzle() != @puzzle { @round = Round(wanted_puzzle(), []) }
+  @round.set_plan(@saved.plan)
   @history.clear()
   let_go()
   if @addressed is none {
@@ -86,13 +85,22 @@ task follow_address {
 
 // Another tab's move is made here too, or the next save from this one would erase it.
 task follow_saved_ladders {
-  restart on progress.record_of(@puzzle).ladders
+  run while progress.is_loaded
+  restart on @saved.plan
 
-  saved = notation.restore(@plan.orchard, progress.record_of(@puzzle).ladders)
-  if saved == @plan { return }
+  if @saved.plan == @plan { return }
+  news = link_news()
   let_go()
+  @notice = news
   @history.record(@plan)
-  @round.set_plan(saved)
+  @round.set_plan(@saved.plan)
+}
+
+// A save that crossed with this tab's link may have given its ladder to another picker, or left it
+// no room, so the player is told again.
+fn link_news() -> Notice? {
+  some(:arrived(_, some(id))) = @notice else return none
+  :arrived(try @saved.arrivals.get(id), id)
 }
 
 // After the last trail, there's always another wild one.
@@ -198,10 +206,14 @@ pub fn copy_link(ladder: Ladder) {
   @notice = if await Copier.write(link) is :copied { :link_copied } else { :link_to_copy(link) }
 }
 
+// This only saves the link. follow_saved_ladders then stands its ladder, here as in other tabs.
 fn receive_ladder(letters: Str) {
-  var next = copy @plan
-  @notice = :arrived(nudge.receive(edit next, letters))
-  change_plan(next)
+  var trial = copy @plan
+  arrival = nudge.receive(edit trial, letters)
+
+  // Even a ladder that's refused is saved, since another tab may be making room for it.
+  save_id = if arrival == :unreadable { none } else { some(progress.save_link(@puzzle, letters)) }
+  @notice = :arrived(arrival, save_id)
 }
 
 pub fn clear() {
@@ -230,5 +242,5 @@ fn change_plan(next: Plan) {
 fn keep_plan(next: Plan) {
   play_harvest.stop()
   @round.set_plan(next)
-  progress.save_ladders(@round)
+  progress.save_move(@round)
 }

@@ -13,7 +13,7 @@ test "a link stands its ladder, which is saved and earns nothing until the harve
   expect stones(tab) == ["EGI", "", ""] and advice(tab) == "A friend sent Hazel's ladder."
   expect tally(tab) == ["2 of 21 in reach"] and tab.address() == "/?orchard=5"
   expect tab.count(css(".target.won")) == 0 and not tab.has_text(css(".caption"), "Your best")
-  expect tab.stored(:local, "orchards")?.contains(`"best":0,"stars":0`) == true
+  expect playing.has_earned_nothing()
 
   tab.reload()
   expect tally(tab) == ["2 of 21 in reach"] and tab.is_disabled("Undo")
@@ -88,7 +88,7 @@ test "a wild orchard takes a ladder, and keeps its grade" {
 test "an address that names no orchard has its ladder ignored" {
   tab = open_quietly(each("/?orchard=gentle-201&ladder=BCD", "/?ladder=BCD"))
   expect tab.is_visible("Orchard 1 of 12") and tab.address() == "/?orchard=1"
-  expect stones(tab) == [""] and tab.stored(:local, "orchards") is none
+  expect stones(tab) == [""] and stones(open_quietly("/?orchard=1")) == [""]
   expect advice(tab) == "Choose three lettered stones to stand Hazel's ladder under the fruit."
 }
 

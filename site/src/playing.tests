@@ -41,3 +41,11 @@ pub fn harvest_now(tab: BrowserTab) {
   tab.click("Send up the pickers")
   tab.click("Skip")
 }
+
+// Whether a new tab finds no best in orchard 5, and no star.
+pub fn has_earned_nothing() -> Bool {
+  tab = open_quietly("/?orchard=5")
+  caption = tab.texts(css(".caption"))
+  tab.click("Orchards")
+  caption == ["Orchard 5 of 12"] and tab.is_visible("0 of 36 stars")
+}

@@ -1,24 +1,70 @@
-// Keeps the records in the browser. Each save edits the newest ones, which may be another tab's.
+// Keeps the saves in the browser, where they outlast a crash and every tab hears of them.
+import page
 import storage
 import ./grade { Grade }
+import ./harvest { Stars }
+import ./notation
+import ./orchard { Orchard }
 import ./puzzle { Puzzle, season_puzzles }
-import ./records { Record, Records }
+import ./records { Records }
 import ./round { Round }
+import ./saves { Deed, Joined, Move, Save }
 
-live saved = storage.slot("orchards", Records(), from_text: records.read_saved)
+live stored = storage.records<Save>("saves")
 
-pub live season_stars = season_puzzles().sum(puzzle => record_of(puzzle).stars)
+// This is what earlier versions saved. It's only ever read.
+live earlier = storage.slot("orchards", Records(), from_text: records.read_saved)
 
-pub fn record_of(puzzle: Puzzle) -> Record { @saved.value.at(puzzle.key()) }
+live bests = with_harvests(@earlier.value, @stored.all)
 
-pub fn first_without_star() -> Puzzle? {
-  season_puzzles().first_where(puzzle => record_of(puzzle).stars == 0)
+pub live is_loaded = not @stored.is_loading
+pub live season_stars = season_puzzles().sum(stars_in)
+
+fn with_harvests(take known: Records, all: Map<Text, Save>) -> Records {
+  known.add_harvests(all)
+  known
 }
 
-pub fn trail_stars(grade: Grade) -> Int { @saved.value.trail_stars(grade) }
+pub fn best_in(puzzle: Puzzle) -> Size { @bests.at(puzzle.key()).best }
 
-pub fn next_on(grade: Grade) -> Puzzle { :trail(grade, @saved.value.next_on(grade)) }
+pub fn stars_in(puzzle: Puzzle) -> Stars { @bests.at(puzzle.key()).stars }
 
-pub fn save_ladders(round: Round) { @saved.change(it => it.note_ladders(round)) }
+fn earlier_ladders(puzzle: Puzzle) -> List<Text> { @earlier.value.at(puzzle.key()).ladders }
 
-pub fn save_harvest(round: Round) { @saved.change(it => it.note_harvest(round)) }
+pub fn ladders_in(puzzle: Puzzle, orchard: Orchard) -> Joined {
+  own = saves.own_ladders(@stored.all, puzzle, earlier_ladders(puzzle))
+  saves.join_links(@stored.all, puzzle, notation.restore(orchard, own))
+}
+
+pub fn first_without_star() -> Puzzle? {
+  season_puzzles().first_where(puzzle => stars_in(puzzle) == 0)
+}
+
+pub fn trail_stars(grade: Grade) -> Int { @bests.trail_stars(grade) }
+
+pub fn next_on(grade: Grade) -> Puzzle { :trail(grade, @bests.next_on(grade)) }
+
+// The new move and the removals are stored all or none.
+pub fn save_move(round: Round) {
+  replaced = saves.replaced_by_move(@stored.all, round.puzzle)
+  move = Move { ladders: notation.write(round.plan), earlier: earlier_ladders(round.puzzle) }
+  _ = add(round.puzzle, :moved(move))
+  for id in replaced { @stored.remove(id) }
+}
+
+// Returns the save's id.
+pub fn save_link(puzzle: Puzzle, letters: Str) -> Text { add(puzzle, :opened_link(letters)) }
+
+pub fn save_harvest(round: Round) {
+  deed = saves.harvest_of(round) else return
+  if round.count() > best_in(round.puzzle) or round.stars() > stars_in(round.puzzle) {
+    _ = add(round.puzzle, deed)
+  }
+}
+
+fn add(puzzle: Puzzle, deed: Deed) -> Text {
+  id = page.uuid()
+  order = saves.next_order(@stored.all, Clock.now().ms())
+  @stored.set(id, Save { orchard_key: puzzle.key(), order, deed })
+  id
+}

@@ -1,5 +1,5 @@
-import test_tabs { wait }
-import ./playing { choose, crew_counts, harvest_now, held_spots, open_quietly, tally }
+import test_tabs { css, wait }
+import ./playing { choose, crew_counts, harvest_now, held_spots, open_quietly, stones, tally }
 
 with test_tabs
 
@@ -96,8 +96,8 @@ test "one orchard's damaged record doesn't take the stars of another" {
   tab.click("Orchards")
   expect tab.is_visible("2 of 36 stars")
 
-  // The damaged text is set aside, for anyone who wants to mend it.
-  expect tab.stored(:local, "orchards.replaced")?.contains(`"5":{"stars":4}`) == true
+  // The damaged text is kept, for anyone who wants to mend it.
+  expect tab.stored(:local, "orchards")?.contains(`"5":{"stars":4}`) == true
 }
 
 test "whichever record is damaged, and however, the rest last through a save" {
@@ -111,8 +111,8 @@ test "whichever record is damaged, and however, the rest last through a save" {
     `{"ladders":"ADH"}`,
     `{"ladders":[7]}`,
   )
-  sound_records = [2, 3, 4].map(number => {
-    `"N":{"ladders":["ABD"],"best":1N,"stars":1}`.replace("N", "{number}")
+  sound_records = [(2, "ABD"), (3, "ADG"), (4, "ADH")].map(((number, ladder)) => {
+    `"N":{"ladders":["L"],"best":1N,"stars":1}`.replace("N", "{number}").replace("L", ladder)
   })
 
   var entries = copy sound_records
@@ -122,6 +122,55 @@ test "whichever record is damaged, and however, the rest last through a save" {
   tab.reload()
   choose(tab, "ADE")
 
-  stored = tab.stored(:local, "orchards") else panic("the ladder was saved")
-  for i, record in sound_records { expect stored.contains(record) == (i != damaged) }
+  kept = tab.stored(:local, "orchards") else panic("the text is still there")
+  for i, record in sound_records {
+    expect kept.contains(record) == (i != damaged)
+    tab.visit("/?orchard={i + 2}")
+    expect tab.is_visible("Your best: {12 + i}") == (i != damaged)
+    expect tab.count(css(".ladder")) == Int(i != damaged)
+  }
+}
+
+test "what the last version saved carries over, even if a link is the first thing to be opened" {
+  tab = test_tabs.open_blank_tab()
+  tab.store(:local, "sound", "false")
+  fifth = `"5":{"ladders":["BDC","EIG",""],"best":11,"stars":1}`
+  knotty = `"knotty-7":{"ladders":["ELM","","","",""],"best":0,"stars":0}`
+  tab.store(:local, "orchards", `{"by_key":{` + "{fifth},{knotty}" + `}}`)
+  tab.visit("/?orchard=knotty-7&ladder=KQS")
+  expect stones(tab) == ["ELM", "KQS", "", "", ""] and tally(tab) == ["12 of 33 in reach"]
+  tab.click("Clear")
+  tab.reload()
+  expect tally(tab) == ["0 of 33 in reach"]
+
+  // This puts back just what the last version had, but it's a move like any other.
+  tab.visit("/?orchard=knotty-7&ladder=ELM")
+  expect stones(tab) == ["ELM", "", "", "", ""] and not tab.is_disabled("Undo")
+
+  tab.visit("/?orchard=5")
+  expect tab.is_visible("Your best: 11") and tally(tab) == ["11 of 21 in reach"]
+  tab.click("Orchards")
+  expect tab.is_visible("1 of 36 stars")
+}
+
+test "saved text that can't be read at all is kept, with no message, and play goes on" {
+  tab = open_quietly("/?orchard=4")
+  tab.store(:local, "orchards", `{"by_key":{"4"`)
+  tab.store_file("saves/damaged", `{"orchard_key":"4","ord`.bytes)
+  tab.reload()
+  choose(tab, "ADH GIJ")
+  tab.reload()
+  expect crew_counts(tab) == ["6", "11"] and tab.count(test_tabs.role(:alert)) == 0
+  expect tab.stored(:local, "orchards") == `{"by_key":{"4"`
+  expect tab.stored_file("saves/damaged")?.text() == `{"orchard_key":"4","ord`
+}
+
+test "a link that was refused doesn't stand later, when I make room for it" {
+  tab = open_quietly("/?orchard=knotty-7")
+  choose(tab, "BKQ")
+  tab.visit("/?orchard=knotty-7&ladder=KQS")
+  tab.reload()
+  tab.click("Clear")
+  tab.reload()
+  expect tally(tab) == ["0 of 33 in reach"]
 }

@@ -1,10 +1,10 @@
-// What's remembered of each orchard: where the ladders were left, and the best harvest.
+// Each orchard's best harvest. Earlier versions saved all of the records as one text, with the
+// ladders in them, and later saves are added to what that holds.
 import json { Json }
 import ./grade { Grade }
 import ./harvest { Stars }
-import ./notation
 import ./puzzle { Puzzle }
-import ./round { Round }
+import ./saves { Save }
 import ./trail { TrailNumber }
 
 pub data Record { ladders: List<Text> = [], best: Size = 0, stars: Stars = 0 }
@@ -74,37 +74,31 @@ pub spec fn Records.is_first_below(self, grade: Grade, stars: Stars, first: Trai
   }
 }
 
-pub fn Records.note_ladders(edit self, round: Round) {
-  spec was = (old self).at(round.puzzle.key())
-  claim @at(round.puzzle.key()) == Record { ..was, ladders: notation.write(round.plan) }
-  claim @differs_only_for(round, old self)
-
-  @by_key.get_or_insert(round.puzzle.key(), Record {}).ladders = notation.write(round.plan)
-}
-
-// A harvest counts only once it has finished.
-pub fn Records.note_harvest(edit self, round: Round) {
-  spec was = (old self).at(round.puzzle.key())
-  spec count = harvest.picked(round.plan).size
-  claim @at(round.puzzle.key())
-    == if round.phase == :finished {
-      Record {
-        ..was,
-        best: max(was.best, count),
-        stars: max(was.stars, harvest.stars(count, round.best_possible)),
-      }
-    } else {
-      was
+// Raises each orchard's best and stars to the highest that were saved for it.
+pub fn Records.add_harvests(edit self, saves: Map<Text, Save>) {
+  claim every _, save in saves {
+    if save.deed is :harvested(count, stars) {
+      @at(save.orchard_key).best >= count and @at(save.orchard_key).stars >= stars
     }
+  }
 
-  claim @differs_only_for(round, old self)
+  // Nothing else raises them.
+  claim every key: Text {
+    @at(key).best == (old self).at(key).best or any _, save in saves {
+      save.orchard_key == key and save.deed is :harvested(count, _) and count == @at(key).best
+    }
+  }
 
-  if round.phase != :finished { return }
-  edit record = @by_key.get_or_insert(round.puzzle.key(), Record {})
-  record.best = max(record.best, round.count())
-  record.stars = max(record.stars, round.stars())
-}
+  claim every key: Text {
+    @at(key).stars == (old self).at(key).stars or any _, save in saves {
+      save.orchard_key == key and save.deed is :harvested(_, stars) and stars == @at(key).stars
+    }
+  }
 
-pub spec fn Records.differs_only_for(self, round: Round, before: Records) -> Bool {
-  every key: Text { key == round.puzzle.key() or @at(key) == before.at(key) }
+  for _, save in saves {
+    :harvested(count, stars) = save.deed else continue
+    edit record = @by_key.get_or_insert(save.orchard_key, Record {})
+    record.best = max(record.best, count)
+    record.stars = max(record.stars, stars)
+  }
 }

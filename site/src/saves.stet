@@ -8,10 +8,11 @@ import ./plan { Plan }
 import ./puzzle { Puzzle }
 import ./round { Round }
 
-pub type Deed =
-  | moved(ladders: List<Text>)
-  | opened_link(letters: Text)
-  | harvested(count: Size, stars: Stars)
+// `earlier` has the ladders that an earlier version had saved when the move was made.
+pub data Move { ladders: List<Text>, earlier: List<Text> = [] }
+pub Move is Json
+
+pub type Deed = moved(Move) | opened_link(letters: Text) | harvested(count: Size, stars: Stars)
 
 pub Deed is Json
 
@@ -57,28 +58,50 @@ pub fn replaced_by_move(saves: Map<Text, Save>, puzzle: Puzzle) -> List<Text> {
   ids
 }
 
-// The ladders as the player's last move in this orchard left them.
-pub fn last_move(saves: Map<Text, Save>, puzzle: Puzzle) -> List<Text>? {
+// The ladders as the player last left them. `earlier` is what an earlier version has saved for this
+// orchard, which is empty if it has saved no move. One of its tabs may still be open, so if that
+// has changed since the last move here, it's the newer.
+pub fn own_ladders(saves: Map<Text, Save>, puzzle: Puzzle, earlier: [Text]) -> List<Text> {
+  claim if every _, save in saves { not is_move_in(save, puzzle) } { result == earlier }
+  claim if last_move(saves, puzzle) is some(move) and earlier == move.earlier {
+    result == move.ladders
+  }
+
+  move = last_move(saves, puzzle) else return earlier
+  if earlier.is_empty() or earlier == move.earlier { move.ladders } else { earlier }
+}
+
+fn last_move(saves: Map<Text, Save>, puzzle: Puzzle) -> Move? {
   claim (result is none) == every _, save in saves { not is_move_in(save, puzzle) }
-  claim if result is some(ladders) {
+  claim if result is some(move) {
     any _, last in saves {
-      is_move_in(last, puzzle) and last.deed == :moved(ladders) and every _, other in saves {
+      is_move_in(last, puzzle) and last.deed == :moved(move) and every _, other in saves {
         if is_move_in(other, puzzle) { other.order <= last.order }
       }
     }
   }
 
   key = puzzle.key()
-  var last: (Int, Str, [Text])? = none
+  var last: (Int, Str, read Move)? = none
   for id, save in saves {
-    :moved(ladders) = save.deed else continue
+    invariant if last is some((order, last_id, move)) {
+      saves.get(last_id) == Save { orchard_key: key, order, deed: :moved(move) }
+    }
+
+    invariant every seen, other in saves {
+      if not _rest.has(seen) and is_move_in(other, puzzle) {
+        last is some((order, _, _)) and other.order <= order
+      }
+    }
+
+    :moved(move) = save.deed else continue
     if save.orchard_key != key { continue }
     if last is some((order, last_id, _)) and (save.order, id) < (order, last_id) { continue }
-    last = (save.order, id, ladders)
+    last = (save.order, id, move)
   }
 
-  (_, _, ladders) = try last
-  ladders
+  (_, _, move) = try last
+  move
 }
 
 spec fn is_move_in(save: Save, puzzle: Puzzle) -> Bool {

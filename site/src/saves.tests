@@ -8,6 +8,8 @@ fn saved(order: Int, deed: Deed, orchard_key: Str = "knotty-7") -> Save {
   Save { orchard_key, order, deed }
 }
 
+fn moved(ladder: Str) -> Deed { :moved(Move { ladders: [ladder] }) }
+
 // Each save's id is its letter in the list. Tabs hear of saves in different orders.
 fn heard_in_any_order(saves: [Save], seed: u8) -> Map<Text, Save> {
   var positions = List.filled_by(saves.size, i => i)
@@ -27,16 +29,23 @@ fn stones(plan: Plan) -> List<Text> {
 test "every tab takes the same move for the last, even in a tie" (seed: u8) {
   saves = heard_in_any_order(
     [
-      saved(5, :moved(["KQS"])),
-      saved(5, :moved(["ELM"])),
-      saved(4, :moved(["AHI"])),
+      saved(5, moved("KQS")),
+      saved(5, moved("ELM")),
+      saved(4, moved("AHI")),
       saved(6, :opened_link("DJP")),
-      saved(7, :moved(["ADE"]), orchard_key: "1"),
+      saved(7, moved("ADE"), orchard_key: "1"),
     ],
     seed,
   )
-  expect last_move(saves, knotty_7) == some(["ELM"])
-  expect last_move(saves, :numbered(2)) is none
+  expect own_ladders(saves, knotty_7, []) == ["ELM"]
+  expect own_ladders(saves, :numbered(2), ["ABD"]) == ["ABD"]
+}
+
+test "an earlier version's ladders give way to a move, unless it has saved others since" {
+  saves = heard_in_any_order([saved(1, :moved(Move { ladders: [""], earlier: ["ELM"] }))], 0)
+  expect own_ladders(saves, knotty_7, ["ELM"]) == [""]
+  expect own_ladders(saves, knotty_7, []) == [""]
+  expect own_ladders(saves, knotty_7, ["ELM", "AHI"]) == ["ELM", "AHI"]
 }
 
 test "links join my ladders oldest first, and one with no room is left down" (seed: u8) {
@@ -67,10 +76,10 @@ test "a new link never takes an older one's place, whatever the clock says" (the
 test "a move replaces its own orchard's moves and links, and no harvest" {
   saves = heard_in_any_order(
     [
-      saved(1, :moved(["ELM"])),
+      saved(1, moved("ELM")),
       saved(2, :harvested(7, 0)),
       saved(3, :opened_link("KQS")),
-      saved(4, :moved(["ADE"]), orchard_key: "1"),
+      saved(4, moved("ADE"), orchard_key: "1"),
     ],
     0,
   )

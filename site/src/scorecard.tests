@@ -24,8 +24,7 @@ test "the fruit in reach is totaled while planning, and earns nothing yet" {
   tab = open_quietly("/?orchard=5")
   choose(tab, "BCD EGI HJL")
   expect crew_counts(tab) == ["9", "2", "0"] and tally(tab) == ["11 of 21 in reach"]
-  expect tab.count(css(".target.won")) == 0
-  expect tab.stored(:local, "orchards")?.contains(`"best":0,"stars":0`) == true
+  expect tab.count(css(".target.won")) == 0 and playing.has_earned_nothing()
   tab.click("Take down Rowan's ladder")
   expect tally(tab) == ["9 of 21 in reach"]
   tab.click("Undo")

@@ -22,7 +22,7 @@ pub view TrailList(grade: Grade, on.close, on.open) {
     <div class="stops">
       for number in 1..=trail.length {
         puzzle = Puzzle.trail(grade, number)
-        stars = progress.record_of(puzzle).stars
+        stars = progress.stars_in(puzzle)
         <a
           id="stop-{number}"
           href={puzzle.address()}
