@@ -30,7 +30,7 @@ pub type Notice =
 
 live addressed = Puzzle.from_key(router.query("orchard") else "")
 
-pub var round = Round(wanted_puzzle(), [])
+pub var round = Round(wanted_puzzle())
 pub live puzzle = @round.puzzle
 pub live level = @puzzle.level()
 pub live best_possible = @round.best_possible
@@ -71,7 +71,7 @@ task follow_address {
   restart on @addressed
 
   // A new round solves its orchard, so the one that the page began with isn't made again.
-  if wanted_puzzle() != @puzzle { @round = Round(wanted_puzzle(), []) }
+  if wanted_puzzle() != @puzzle { @round = Round(wanted_puzzle()) }
   @round.set_plan(@saved.plan)
   @history.clear()
   let_go()

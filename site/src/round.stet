@@ -3,7 +3,6 @@
 import ./grade { Grade, has_grade }
 import ./harvest { Stars }
 import ./ladder { Fruit }
-import ./notation
 import ./plan { Plan }
 import ./puzzle { Puzzle }
 import ./solver
@@ -29,15 +28,14 @@ pub type Round {
     :finished => is_permutation(@gathered, harvest.picked(@plan))
   }
 
-pub fn Round.new(puzzle: Puzzle, saved_ladders: [Text]) -> Round {
+pub fn Round.new(puzzle: Puzzle) -> Round {
   claim result.puzzle == puzzle and result.phase == :planning
-  claim result.plan == notation.restore(puzzle.level().orchard, saved_ladders)
+  claim result.plan == Plan(puzzle.level().orchard)
 
   orchard = puzzle.level().orchard
-  plan = notation.restore(orchard, saved_ladders)
   best_possible = solver.best_count(orchard)
   grade = if puzzle is :daily(_) | :wild(_) { Grade.of(orchard, best_possible) } else { none }
-  Round { puzzle, best_possible, grade, plan }
+  Round { puzzle, best_possible, grade, plan: Plan(orchard) }
 }
 
 pub fn Round.count(self) -> Size {
