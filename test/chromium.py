@@ -155,6 +155,8 @@ class Tab:
         self.call("Page.navigate", url=f"{self.browser.origin}/{query}")
 
     def visit(self, query):
+        may_leave = "dispatchEvent(new Event('beforeunload', { cancelable: true }))"
+        wait_until(lambda: self.run(may_leave), bool, "wanted the last save to finish")
         self.start_visit(query)
         self.expect("Send up the pickers")
 

@@ -1,5 +1,7 @@
 #!/usr/bin/env python3
 """The page on a phone that's on its side, with the browser's font at various sizes."""
+import itertools
+import math
 import time
 
 from chromium import Browser, Tab, button
@@ -66,6 +68,22 @@ class Phone(Tab):
     def beside_board(self):
         return self.width - 40, self.height - 30
 
+    def near_middle(self):
+        """A point that isn't meant for a stone, as near to the screen's middle as there is."""
+        board = self.box(element(".board"))
+        stones = self.run("""[...document.querySelectorAll('.stone')]
+            .map(stone => stone.getBoundingClientRect())
+            .map(box => [box.x + box.width / 2, box.y + box.height / 2])""")
+        for across in sorted(range(-100, 100, 5), key=abs):
+            point = self.width / 2 + across, self.height * 0.6
+            if all(math.dist(point, stone) > board["width"] / 14 for stone in stones):
+                return point
+
+    def check_nothing_scrolls_across(self):
+        spilling = self.run("""[...document.querySelectorAll('html, main, aside, .advice, dialog')]
+            .filter(part => part.scrollWidth > part.clientWidth).map(part => part.tagName)""")
+        assert not spilling and self.run("innerWidth") == self.width, f"too wide: {spilling}"
+
     def check_board_and_advice(self):
         for part in [".board", ".advice", ".advice p"]:
             assert self.shows(element(part)), f"{part} doesn't all show: {self.box(element(part))}"
@@ -89,6 +107,59 @@ def friends_ladder_is_played(browser, screen):
     phone.expect_stones(["EGI", "BDL", ""])
 
 
+def every_phone_has_room(browser, steps, advice):
+    browser.start_afresh()
+    phone = Phone(browser, 844, 390, 16)
+    phone.visit("?orchard=knotty-7")
+    phone.choose("ELM")
+    phone.visit("?orchard=knotty-7&ladder=LMP")
+    for step in steps:
+        phone.choose(step) if step.isupper() else phone.press(step)
+    phone.expect(advice)
+
+    # These are the ends of what's promised, and both sides of where the layout changes.
+    sizes = itertools.product([568, 639, 640, 667, 740, 844, 960], [320, 375, 430])
+    for (width, height), font in itertools.product(sizes, [16, 20, 24]):
+        if font > 16 and (width < 667 or height < 375):
+            continue
+        phone.set_screen(width, height, font)
+        phone.run("document.querySelectorAll('*').forEach(part => part.scrollTop = 0)")
+        phone.check_board_and_advice()
+        phone.check_nothing_scrolls_across()
+        for i in range(phone.run("document.querySelectorAll('main button').length")):
+            control = f"document.querySelectorAll('main button')[{i}]"
+            phone.run(f"{control}.scrollIntoView({{ block: 'nearest' }})")
+            assert phone.shows(control), f"there's no room for {phone.run(control + '.outerHTML')}"
+        phone.check_board_and_advice()
+
+
+def swipes_reach_everything(browser, screen):
+    browser.start_afresh()
+    phone = Phone(browser, *screen)
+    phone.visit("?orchard=5&ladder=BCD")
+    phone.check_nothing_scrolls_across()
+    phone.swipe_to(spot("D"), phone.near_middle)
+    phone.slide(phone.middle(spot("D")), phone.middle(spot("A")))
+    phone.expect_stones(["ABC", "", ""])
+
+    # A foot in hand mustn't stop the swipes either, or be dropped by them.
+    phone.choose("K")
+    for target in [".advice p", ".scorecard button", ".heights li:last-child small", "h1"]:
+        phone.swipe_to(element(target), phone.near_middle)
+    phone.expect("One foot is down.")
+
+
 with Browser() as browser:
     for screen in [(568, 320, 16), (639, 360, 16), (667, 375, 24), (844, 390, 24)]:
         friends_ladder_is_played(browser, screen)
+
+    for steps, advice in [
+        ([], "A friend sent LMP, but it would share a stone with Hazel's ladder."),
+        (["BKQ", "Hint"], "A perfect harvest needs a ladder moved."),
+        (["AH"], "Now the third. Each ring has the color of the highest fruit it would reach."),
+        (["Send up the pickers", "Skip"], "Thin pickings, and no star yet."),
+    ]:
+        every_phone_has_room(browser, steps, advice)
+
+    for screen in [(568, 320, 24), (480, 280, 16), (400, 240, 16), (320, 240, 16), (320, 330, 16)]:
+        swipes_reach_everything(browser, screen)
