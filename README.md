@@ -73,7 +73,9 @@ A damaged save or record costs only itself. Saved text that can't be read at all
 
 ## Reading the board
 
-A ladder's feet have its picker's color. Fruit in reach keeps its white ring until it's picked, and a basket swings out on a rope to hang clear of the fruit that will be left. In a short, wide window, such as a phone on its side, the line of advice goes beside the board, and only the panel under it scrolls.
+A ladder's feet have its picker's color. Fruit in reach keeps its white ring until it's picked, and a basket swings out on a rope to hang clear of the fruit that will be left.
+
+On a sideways phone of 568 by 320 or more, the whole board and the line of advice show together, and from 667 by 375 that holds for browser fonts up to 24 px. The advice goes beside the board, and the panel scrolls under it, along with the title if there's little room. In a small window, a swipe that begins on the grass scrolls, so swipes reach the whole page. One that begins on a stone drags, as it does everywhere.
 
 ## What's proved
 
@@ -135,6 +137,7 @@ The proofs cover the rules as one tab works them out. They don't cover what the 
 - A friend's ladder is saved, can be undone and is dropped from the address. Copying a link leaves the ladders and the harvest alone, and shows the link when a stand-in for the clipboard refuses (nudge_page.tests). The link of a site that's served from a folder was checked by hand.
 - The saves and an earlier version's records are read back, even beside a damaged one.
 - In a real browser, saves that cross in two tabs both last, and each kind of save outlasts a kill (test/crossed_saves.py, link_timing.py and killed_browser.py).
+- The layout on a sideways phone, at 21 sizes and up to three fonts, and swipes in five smaller windows (test/sideways_phone.py).
 - The rest of the page: what it draws and says, the mouse, touch and keys, and which of them call off a harvest. No test listens to the sound.
 
 Speed is measured by hand. In headless Chromium on four cores, each of the 600 trail orchards opened in under 0.2 s from another orchard. With a move and three bests saved in each, a Knotty one loaded afresh in about 0.2 s, or in under 0.6 s with thirty bests in each, and the Orchards dialog or a trail's list opened in under 0.3 s.

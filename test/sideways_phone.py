@@ -12,7 +12,7 @@ def element(selector):
 
 
 def spot(letter):
-    return element(f'[aria-label="Spot {letter}"] .stone')
+    return element(f'[aria-label="Spot {letter}"] text')
 
 
 class Phone(Tab):

@@ -24,6 +24,7 @@ pub view Board() {
     on.pointerup={pointer.up(event)}
     on.pointercancel={pointer.cancel()}
     on.pointerleave={pointer.leave()}
+    on.touchmove={if pointer.is_dragging { event.prevent_default() }}
   >
     <Scenery orchard={@orchard}/>
     <Ladders/>

@@ -1,8 +1,8 @@
-aside { grid-area: panel; display: flex; flex-direction: column; gap: 0.6rem; }
+aside { grid-area: panel; display: flex; flex-direction: column; gap: 0.6rem; container-type: inline-size; }
 ul { margin: 0; padding: 0; list-style: none; outline: none; }
 small { display: block; color: var(--muted-foreground); }
 
-.tools { display: flex; justify-content: space-between; }
+.tools { display: flex; flex-wrap: wrap; justify-content: space-between; }
 
 /* A ladder's size runs under the name and the count, so it fits on one line beside two buttons. */
 .crew li {
@@ -27,9 +27,19 @@ small { display: block; color: var(--muted-foreground); }
 section { padding-top: 0.7rem; border-top: 1px solid var(--panel); }
 h3 { margin: 0 0 0.4rem; font-size: 1.1rem; font-style: italic; font-weight: 400; }
 
-.heights { display: grid; grid-template-columns: repeat(3, 1fr); align-items: end; }
+.heights { display: grid; grid-template-columns: repeat(3, minmax(0, 1fr)); align-items: end; }
 .heights li { display: grid; justify-items: center; margin: 0; line-height: 1.3; }
 .heights strong::first-letter { text-transform: uppercase; }
 
-.side-view { width: 6rem; fill: none; stroke: #a5763c; stroke-width: 2; stroke-linejoin: round; }
+.side-view { width: 6rem; max-width: 100%; fill: none; stroke: #a5763c; stroke-width: 2; stroke-linejoin: round; }
 .ground { stroke: var(--reach); stroke-width: 5; stroke-linecap: round; }
+
+/* Beside the board on a small phone, a row has no room for its count on the same line. */
+@container (width < 17rem) {
+  .crew li {
+    grid-template: "icon name . ." auto "icon count . ." auto "size size size size" auto / auto 1fr auto auto;
+    column-gap: 0.3rem;
+  }
+
+  .heights { gap: 0.3rem; font-size: 0.85rem; text-align: center; text-wrap: balance; }
+}

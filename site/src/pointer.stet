@@ -8,10 +8,18 @@ import ./hand { Outlook }
 const snap_distance = 75.0
 
 // `grabbed` is the spot that was chosen as the press began, if any.
-data Press { pointer_id: Int, grabbed: Point? = none, lifted_foot: Bool = false }
+data Press {
+  pointer_id: Int,
+  began_on_spot: Bool,
+  grabbed: Point? = none,
+  lifted_foot: Bool = false,
+}
 
 var press: Press? = none
 pub var position: Position? = none
+
+// In a small window a swipe on the board scrolls the page, unless it's this kind.
+pub live is_dragging = @press?.began_on_spot == true
 
 pub live target = if @position is some(here) { spot_near(here) } else { none }
 
@@ -45,9 +53,14 @@ pub fn down(event: PointerEvent) {
   move(event)
   if game.hand.feet().is_empty() and @target is some(spot) {
     game.choose(spot)
-    @press = Press { pointer_id: event.id, grabbed: spot, lifted_foot: game.hand.feet().size == 2 }
+    @press = Press {
+      pointer_id: event.id,
+      began_on_spot: true,
+      grabbed: spot,
+      lifted_foot: game.hand.feet().size == 2,
+    }
   } else {
-    @press = Press { pointer_id: event.id }
+    @press = Press { pointer_id: event.id, began_on_spot: @target is not none }
   }
 }
 

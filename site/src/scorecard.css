@@ -1,6 +1,6 @@
 .scorecard { padding: 0.6rem 0.9rem 0.9rem; border-radius: 14px; background: var(--panel); outline: none; }
 
-.tally { display: flex; align-items: baseline; justify-content: space-between; margin: 0; }
+.tally { display: flex; flex-wrap: wrap; align-items: baseline; justify-content: space-between; margin: 0; }
 .tally b { font: 700 1.9rem / 1.2 var(--font-heading); }
 
 .gauge { position: relative; height: 0.6rem; margin: 0.7rem 0.6rem 2rem 0; border-radius: 1rem; background: var(--background); }
@@ -20,7 +20,7 @@
 .target :global(svg) { width: 1.5rem; height: 1.5rem; fill: var(--background); stroke-width: 1.5; }
 .won :global(svg) { fill: var(--pear); stroke: var(--gold); animation: win 500ms; }
 
-.buttons { display: flex; gap: 0.5rem; }
+.buttons { display: flex; flex-wrap: wrap; gap: 0.5rem; }
 .buttons button { flex: 1; min-height: 2.6rem; }
 
 @keyframes win { 40% { scale: 1.9; rotate: 20deg; } }
