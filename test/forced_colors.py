@@ -64,8 +64,28 @@ def meter_stops_short_of_first_star(tab):
     assert abs(filled - 9 / 21) < 0.02 and filled < star, f"the meter looks {filled:.0%} full"
 
 
+def unseen_controls(tab):
+    look(tab)
+    controls = """[...([...document.querySelectorAll('dialog')].at(-1) ?? document)
+        .querySelectorAll('button:enabled, a, [role=button]')]"""
+    assert tab.run(f"{controls}.length") > 0
+    return tab.run(f"""{controls}.filter(control => !({IS_MARKED})(control))
+        .map(control => control.ariaLabel ?? control.innerText)""")
+
+
+def every_control_shows(tab):
+    """Goes through each screen and state of the page. A step in capitals chooses those stones."""
+    steps = ["BCD EGI", "Sound", "Hint", "Take it down", "Hint", "Undo", "Send up the pickers"]
+    steps += ["Skip", "How to play", "Back to the orchard", "Orchards"]
+    for step in steps + ["See all 200 Gentle orchards"]:
+        tab.choose(step) if step.isupper() else tab.press(step)
+        unseen = unseen_controls(tab)
+        assert not unseen, f"after {step}, these can't be seen: {unseen}"
+
+
 with Browser() as browser:
     for theme in ["light", "dark"]:
         tab = open_themed(browser, theme, "?orchard=5")
         sound_button_shows(tab)
         meter_stops_short_of_first_star(tab)
+        every_control_shows(open_themed(browser, theme, "?orchard=5"))
