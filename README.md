@@ -77,6 +77,8 @@ A ladder's feet have its picker's color. Fruit in reach keeps its white ring unt
 
 On a sideways phone of 568 by 320 or more, the whole board and the line of advice show together, and from 667 by 375 that holds for browser fonts up to 24 px. The advice goes beside the board, and the panel scrolls under it, along with the title if there's little room. In a small window, a swipe that begins on the grass scrolls, so swipes reach the whole page. One that begins on a stone drags, as it does everywhere.
 
+In a high-contrast theme, light or dark, every control and the meter's fill can be seen. A stone that would fade is drawn hollow there.
+
 ## What's proved
 
 A *stance* is three stones for a ladder's feet, and a *plan* is all of the ladders that stand in an orchard.
@@ -138,6 +140,7 @@ The proofs cover the rules as one tab works them out. They don't cover what the 
 - The saves and an earlier version's records are read back, even beside a damaged one.
 - In a real browser, saves that cross in two tabs both last, and each kind of save outlasts a kill (test/crossed_saves.py, link_timing.py and killed_browser.py).
 - The layout on a sideways phone, at 21 sizes and up to three fonts, and swipes in five smaller windows (test/sideways_phone.py).
+- With forced colors, the meter's fill and each control that's enabled show in a picture of the page (test/forced_colors.py).
 - The rest of the page: what it draws and says, the mouse, touch and keys, and which of them call off a harvest. No test listens to the sound.
 
 Speed is measured by hand. In headless Chromium on four cores, each of the 600 trail orchards opened in under 0.2 s from another orchard. With a move and three bests saved in each, a Knotty one loaded afresh in about 0.2 s, or in under 0.6 s with thirty bests in each, and the Orchards dialog or a trail's list opened in under 0.3 s.

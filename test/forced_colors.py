@@ -67,7 +67,7 @@ def meter_stops_short_of_first_star(tab):
 def unseen_controls(tab):
     look(tab)
     controls = """[...([...document.querySelectorAll('dialog')].at(-1) ?? document)
-        .querySelectorAll('button:enabled, a, [role=button]')]"""
+        .querySelectorAll('button:enabled, a, .tile strong, .stars, [role=button]')]"""
     assert tab.run(f"{controls}.length") > 0
     return tab.run(f"""{controls}.filter(control => !({IS_MARKED})(control))
         .map(control => control.ariaLabel ?? control.innerText)""")

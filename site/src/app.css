@@ -8,9 +8,13 @@
 }
 
 .top { display: flex; align-items: center; gap: 0.25rem; min-height: 4rem; }
-.top [aria-pressed]:not(:hover) { background: none; }
 h1 { margin: 0 auto 0 0; font-size: 1.6rem; line-height: 1; }
 h1 em { color: var(--primary-text); font-weight: 400; }
+
+/* With forced colors, a pressed button's icon can be seen only on its own background. */
+@media (forced-colors: none) {
+  .top [aria-pressed]:not(:hover) { background: none; }
+}
 
 main {
   display: grid;

@@ -38,4 +38,13 @@
   .spot > * { transform: scale(1.3); }
 }
 
+/* A stone that would fade is drawn hollow instead, so that its letter can still be read. */
+@media (forced-colors: active) {
+  .spot.ruled-out:not(.taken), .harvesting .spot:not(.taken) {
+    opacity: 1;
+    .spot-shadow, .stone { fill: transparent; stroke-dasharray: 6 6; }
+    text { fill: black; }
+  }
+}
+
 @keyframes appear { from { opacity: 0; } }

@@ -35,3 +35,8 @@ circle { fill: var(--reach); }
 
 .stars { display: flex; color: var(--muted-foreground); }
 .won :global(svg) { fill: var(--pear); stroke: var(--gold); }
+
+/* The outline marks the open orchard, whose name couldn't be read on the look's highlight. */
+@media (forced-colors: active) {
+  .tile[aria-current] { forced-color-adjust: auto; background: none; }
+}

@@ -23,4 +23,9 @@
 .buttons { display: flex; flex-wrap: wrap; gap: 0.5rem; }
 .buttons button { flex: 1; min-height: 2.6rem; }
 
+@media (forced-colors: active) {
+  .gauge { outline: 1px solid CanvasText; }
+  .filled { forced-color-adjust: none; background: Highlight; }
+}
+
 @keyframes win { 40% { scale: 1.9; rotate: 20deg; } }
