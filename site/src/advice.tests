@@ -1,5 +1,5 @@
 import test_tabs
-import ./playing { advice, choose, crew_counts, held_spots, open_quietly }
+import ./playing { advice, choose, crew_counts, held_spots, open_quietly, tally }
 
 with test_tabs
 
@@ -34,13 +34,23 @@ test "hints point out a bad ladder, then two feet of a good one, and then the th
   tab.click("Take it down")
   tab.click("Hint")
   expect held_spots(tab) == ["A", "E"]
-  expect advice(tab) == "Try feet on A and E. Find the third, or ask again."
+  expect advice(tab) == "Two feet are down, on A and E. Choose the third, or ask again."
   tab.click("Hint")
   expect advice(tab) == "The third foot goes on D."
   choose(tab, "D")
   expect advice(tab) == "Every ladder is up. Drag a foot to move it, or send up the pickers."
   tab.click("Hint")
   expect advice(tab) == "Those ladders can't be bettered. Send up the pickers!"
+}
+
+test "a first hint says that its two feet are down, so only the third is chosen" {
+  tab = open_quietly("/?orchard=1")
+  tab.click("Hint")
+  expect advice(tab) == "Two feet are down, on A and E. Choose the third, or ask again."
+  tab.click("Hint")
+  expect advice(tab) == "The third foot goes on D."
+  choose(tab, "D")
+  expect tally(tab) == ["16 of 16 in reach"]
 }
 
 test "a hint doesn't blame the one ladder that's well placed" {
