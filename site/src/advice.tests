@@ -61,3 +61,33 @@ test "a hint doesn't blame the one ladder that's well placed" {
   tab.click("Take it down")
   expect tab.is_visible("Take down Hazel's ladder")
 }
+
+// The stones that a player would choose on reading this: those that it names, except in a sentence
+// that says they're down.
+fn stones_asked_for(words: Str) -> Text {
+  var asked = ""
+  for sentence in words.split('.') {
+    if sentence.contains(" are down") { continue }
+    for word in sentence.replace(",", "").split(' ') {
+      if word.size == 1 and word[0] is 'A'..='Z' { asked.add(word) }
+    }
+  }
+
+  asked
+}
+
+test "doing just what each hint says never takes a foot back, and ends in a perfect plan" {
+  (key, pickers) = each(("1", 1), ("4", 3), ("gentle-1", 3), ("knotty-7", 5), ("wild-3", 4))
+  tab = open_quietly("/?orchard={key}")
+  for _ in 0..pickers * 2 {
+    tab.click("Hint")
+    held = held_spots(tab)
+    asked = stones_asked_for(advice(tab))
+    expect held.size == 2 and not held.any(stone => asked.contains(stone))
+    if asked.is_empty() { expect held.all(stone => advice(tab).contains(" {stone}")) }
+    choose(tab, asked)
+  }
+
+  tab.click("Hint")
+  expect advice(tab) == "Those ladders can't be bettered. Send up the pickers!"
+}
