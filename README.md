@@ -131,7 +131,7 @@ The proofs cover the rules as one tab works them out. They don't cover what the 
 - All 600 trail orchards are checked for every promise, at each run of the tests (trail.tests). Their grabs and the fruit that can be reached come from a model of the rules (model.tests), and their best harvests from the proved solver.
 - A link goes on giving the same orchard. Every stone, letter, fruit and molehill is pinned for the season, the trails, each day of 2027 and 2028, and 1,001 seeds. The stones and fruit of seven of those are read back from the page too (links.tests).
 - The solver finishes. Its answers are also compared with a separate program's for the season, with the model for 31 daily and 31 wild orchards, and with trying every plan in small ones. Best grabs and grades are compared with the model's for random seeds.
-- Following the hints reaches a perfect harvest in the season, and in 60 trail, 20 daily and 20 wild orchards.
+- Following the hints reaches a perfect harvest in the season, and in 60 trail, 20 daily and 20 wild orchards. In five, that's done on the page, by choosing just the stones that the advice asks for.
 - Next orchard's order, from the first of the season to the last of the trails.
 - No basket hangs under fruit that's left, for random plans in the season and on the trails.
 - A wild orchard has plenty to pick, and no stone or molehill shares a point with anything.

@@ -63,7 +63,7 @@ pub fn hint(step: Hint, orchard: Orchard) -> Text {
       "A perfect harvest needs a ladder moved. Start with {crew.name(picker)}'s."
     :stand(_, feet) => {
       (first, second) = (orchard.letter_of(feet.a), orchard.letter_of(feet.b))
-      "Try feet on {first} and {second}. Find the third, or ask again."
+      "Two feet are down, on {first} and {second}. Choose the third, or ask again."
     }
   }
 }
