@@ -118,13 +118,13 @@ The proofs cover the rules as one tab works them out. They don't cover what the 
 
 - The ladders and the best possible harvest are always those of the open orchard. The count of picked fruit is never more than the standing ladders reach, and is exactly that once the pickers finish. Changing the ladders calls the harvest off (round.stet).
 - A harvest gives a save just when it has finished, with its count and stars (saves.stet). An orchard's best and stars are the highest of its saved harvests and of what an earlier version kept, whatever else has been saved (records.stet).
-- The player's own ladders are those of the orchard's latest saved move, or with no move, those that an earlier version kept. A new save is numbered after all that its tab has read. The saves that a move replaces are just its own orchard's moves and links, and never a harvest (saves.stet). Ties, and a later move by an earlier version, are only tested.
-- Only the sound switch writes to localStorage, so what earlier versions saved is never changed (app.stet). That the page stores and removes just the saves above is only tested (progress.stet).
+- The player's own ladders are those of the orchard's latest saved move, or with no move, those that an earlier version kept. A new save is numbered after all that its tab has read. The saves that a move replaces are just its own orchard's moves and links, and never a harvest (saves.stet). Ties, and which ladders count if an earlier version's have changed since that move, are only tested.
+- None of the page's code but the sound switch writes to localStorage, where earlier versions' saves are (app.stet). That the page stores each move, link and new best, and removes only what a move replaces, is only tested (progress.stet).
 - A plan's ladders, written as letters for saving, read back as the same plan (notation.stet). Each orchard has a name of its own in addresses and saves, so no two share a record (puzzle.stet).
 
 ## What's checked as it runs
 
-- A plan that Undo or Redo brings back belongs to the open orchard.
+- A plan that Undo or Redo brings back, or that's read from the saves, belongs to the open orchard.
 
 ## What's only tested
 
@@ -156,7 +156,7 @@ These times were measured in headless Chromium on four cores.
 
 ## Where things are
 
-The page is in site/src. scripts/find_trail_seeds.stet is the search that chose the trails' seeds.
+The page is in site/src, and test/ has the scripts that drive its build in Chromium. scripts/find_trail_seeds.stet is the search that chose the trails' seeds.
 
 | For | Files |
 |-|-|
