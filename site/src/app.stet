@@ -17,7 +17,8 @@ with Copier = BrowserCopier {}
 const config = site.Config { base: "./" }
 
 // A killed browser can lose a minute of Storage's texts, so only the sound switch is kept there.
-// The saves are files, and the text that earlier versions saved is never written over.
+// The old saves' text is never written over. Today's saves are files, which the limits in
+// package.stet let only progress.stet write.
 claim never uses Storage.set except [Storage.set_file, sound.toggle]
 
 var shows_gallery = false
