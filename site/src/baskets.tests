@@ -1,14 +1,8 @@
-import random
-import ./samples { orchard_at, trail_keys }
+import ./samples { random_plan, trail_keys }
 
 // On a phone, where fruit is drawn largest, it reaches 40 from its center. A basket reaches 57.
 fn expect_clear_baskets(key: Str, seed: Int) {
-  var plan = Plan(orchard_at(key)), rng = random.new(seed)
-  for _ in 0..40 {
-    feet = rng.sample(plan.orchard.spots, 3)
-    plan.stand(rng.below(plan.ladders.size), feet[0], feet[1], feet[2]) catch _ { continue }
-  }
-
+  plan = random_plan(key, seed)
   hung = places(plan).filter_map(place => place)
   expect hung.size == plan.standing_count()
   left = plan.orchard.crop.filter(fruit => not harvest.picked(plan).has(fruit))

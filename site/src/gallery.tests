@@ -1,6 +1,7 @@
 import test_tabs { BrowserTab, css, wait }
 import ./playing { choose, crew_counts, follow_hint, harvest_now, open_quietly }
 import ./samples
+import ./stored { store_old_saves }
 
 with test_tabs
 
@@ -77,9 +78,8 @@ test "Continue pictures and opens the first with no star, or else with fewer tha
   (stars_at_40, stars_at_90, total, number) = each((2, 1, 597, 40), (2, 0, 596, 90), (3, 3, 600, 1))
   var stars = List.filled(200, 3)
   (stars[39], stars[89]) = (stars_at_40, stars_at_90)
-  entries = List.filled_by(200, i => "\"tricky-{i + 1}\":\{\"stars\":{stars[i]}}")
   tab = open_quietly("/")
-  tab.store(:local, "orchards", `{"by_key":{` + entries.join(",") + `}}`)
+  store_old_saves(tab, List.filled_by(200, i => ("tricky-{i + 1}", "\{\"stars\":{stars[i]}}")))
   tab.click("Orchards")
   expect trail_totals(tab) == ["0 of 600 stars", "{total} of 600 stars", "0 of 600 stars"]
   expect tab.texts(css(".trail strong"))

@@ -1,5 +1,4 @@
-import random
-import ./samples { orchard_at }
+import ./samples { random_plan }
 
 test "following the hints leads from any muddle to a perfect harvest" {
   follow_hints("{each(1..=12)}", each(0..3))
@@ -16,11 +15,7 @@ test "and on the trails" {
 }
 
 fn follow_hints(key: Str, muddle_seed: Int) {
-  var plan = Plan(orchard_at(key)), rng = random.new(muddle_seed)
-  for _ in 0..40 {
-    feet = rng.sample(plan.orchard.spots, 3)
-    plan.stand(rng.below(plan.ladders.size), feet[0], feet[1], feet[2]) catch _ { continue }
-  }
+  var plan = random_plan(key, muddle_seed)
 
   // Each ladder comes down at most once, and goes up at most once.
   best = solver.best_count(plan.orchard)

@@ -1,7 +1,8 @@
 // Sending a ladder and opening its link, as the two players see them.
-import test_tabs { css, open_blank_tab, wait }
+import test_tabs { css, wait }
 import ./copier { Copier }
-import ./playing { advice, choose, held_spots, open_quietly, stones, tally }
+import ./playing { advice, blank_phone, choose, held_spots, open_quietly, stones, tally }
+import ./stored { store_old_saves }
 
 with test_tabs
 
@@ -187,10 +188,8 @@ test "a mouse that's resting on a stone doesn't hide the answer" {
 test "on a small phone, a finger can copy the last picker's link and see the answer" {
   set_time_limit(120s)
   (width, height) = each((320, 568), (568, 320), (667, 375))
-  tab = open_blank_tab()
-  tab.add_touch_screen()
-  tab.resize(width, height)
-  tab.store(:local, "orchards", `{"by_key":{"knotty-200":{"ladders":["DEJ","AHN","LPQ","BFK"]}}}`)
+  tab = blank_phone(width, height)
+  store_old_saves(tab, [("knotty-200", `{"ladders":["DEJ","AHN","LPQ","BFK"]}`)])
   tab.visit("/?orchard=knotty-200&ladder=MRT")
   tab.tap("Copy a link to Ivy's ladder")
   expect tab.copied() == "{origin}/?orchard=knotty-200&ladder=MRT" and advice(tab) == "Link copied."

@@ -1,11 +1,24 @@
 // Steps and questions that the page tests share.
 import test_tabs { BrowserTab, css, open_blank_tab }
 
-// Opens the page with its sound off, since a note would move the test to Chromium, which is slower.
-pub fn open_quietly(address: Str) -> BrowserTab {
+// The sound is off, since a note would move the test to Chromium, which is slower.
+pub fn blank_quiet_tab() -> BrowserTab {
   tab = open_blank_tab()
   tab.store(:local, "sound", "false")
+  tab
+}
+
+pub fn open_quietly(address: Str) -> BrowserTab {
+  tab = blank_quiet_tab()
   tab.visit(address)
+  tab
+}
+
+// A touch screen has to be there before the page is, so this has yet to visit one.
+pub fn blank_phone(width: Int, height: Int) -> BrowserTab {
+  tab = open_blank_tab()
+  tab.add_touch_screen()
+  tab.resize(width, height)
   tab
 }
 
@@ -19,7 +32,7 @@ pub fn drawn_feet(tab: BrowserTab) -> Text? { tab.attribute(css(".ladder .footpr
 
 // The letters under each picker's feet on the board, or "" for one who's waiting.
 pub fn stones(tab: BrowserTab) -> List<Text> {
-  List.filled_by(tab.count(css(".crew li")), i => tab.texts(css(".spot.shirt-{i}")).join(""))
+  List.filled_by(tab.count(css(".crew li")), i => tab.texts(css(".spot.taken.shirt-{i}")).join(""))
 }
 
 pub fn held_spots(tab: BrowserTab) -> List<Text> { tab.texts(css(".spot[aria-pressed=true]")) }

@@ -1,17 +1,9 @@
-import test_tabs { BrowserTab, css, open_blank_tab, open_tab }
-import ./playing { advice, choose, drawn_feet, held_spots }
+import test_tabs { BrowserTab, css, open_tab }
+import ./playing { advice, blank_phone, choose, drawn_feet, held_spots }
 
 with test_tabs
 
 fn point_at(tab: BrowserTab, x: F64, y: F64) { tab.point_at(css(".board"), x * 100.0, y * 100.0) }
-
-fn open_phone() -> BrowserTab {
-  tab = open_blank_tab()
-  tab.add_touch_screen()
-  tab.resize(390, 800)
-  tab.visit("/")
-  tab
-}
 
 test "a ladder is stretched by clicks or drags, and a foot is dragged to move it" {
   tab = open_tab("/")
@@ -44,7 +36,8 @@ test "a foot that's dropped on a molehill springs back, and a click inside selec
 }
 
 test "on a phone, a second finger or an interrupted drag moves nothing" {
-  tab = open_phone()
+  tab = blank_phone(390, 800)
+  tab.visit("/")
   for spot in ["Spot A", "Spot D", "Spot E"] { tab.tap(spot) }
   tab.finger_down(css(".board"), 1000.0, 700.0)
   tab.finger_down(css(".board"), 1000.0, 200.0, finger: 2)
@@ -56,7 +49,8 @@ test "on a phone, a second finger or an interrupted drag moves nothing" {
 }
 
 test "the board still works after the orchard changes under a finger" {
-  tab = open_phone()
+  tab = blank_phone(390, 800)
+  tab.visit("/")
   tab.click("Orchards")
   tab.click(css(".tile strong", text: "Elbow Room"))
   tab.finger_down(css(".board"), 500.0, 100.0)

@@ -1,5 +1,6 @@
 import test_tabs { css, wait }
 import ./playing { choose, crew_counts, harvest_now, held_spots, open_quietly, stones, tally }
+import ./stored { store_old_saves }
 
 with test_tabs
 
@@ -35,8 +36,7 @@ test "nor does it replace a best that was saved while it played, unheard" {
   tab = open_quietly("/?orchard=4")
   choose(tab, "ADH")
   tab.click("Send up the pickers")
-  better = `{"by_key":{"4":{"ladders":["ADH","GIJ"],"best":17,"stars":1}}}`
-  tab.store(:local, "orchards", better, is_heard: false)
+  store_old_saves(tab, [("4", `{"ladders":["ADH","GIJ"],"best":17,"stars":1}`)], is_heard: false)
   wait(10s)
   tab.reload()
   expect tab.is_visible("Your best: 17") and crew_counts(tab) == ["6", "11"]
@@ -61,7 +61,7 @@ test "the game can be played when nothing can be saved" {
 
 test "progress that an earlier version saved is read, and kept through the next save" {
   tab = open_quietly("/")
-  tab.store(:local, "orchards", `{"by_key":{"4":{"ladders":["AHD","","GIJ"],"best":19,"stars":2}}}`)
+  store_old_saves(tab, [("4", `{"ladders":["AHD","","GIJ"],"best":19,"stars":2}`)])
   choose(tab, "ADE")
   harvest_now(tab)
   tab.visit("/?orchard=4")
@@ -83,14 +83,14 @@ test "a hidden tab follows another's move, and drops the feet in hand" {
   tab = open_quietly("/?orchard=4")
   choose(tab, "CE")
   tab.hide()
-  tab.store(:local, "orchards", `{"by_key":{"4":{"ladders":["ADH","GIJ"]}}}`)
+  store_old_saves(tab, [("4", `{"ladders":["ADH","GIJ"]}`)])
   tab.show()
   expect crew_counts(tab) == ["6", "11"] and held_spots(tab).is_empty()
 }
 
 test "one orchard's damaged record doesn't take the stars of another" {
   tab = open_quietly("/")
-  tab.store(:local, "orchards", `{"by_key":{"4":{"best":19,"stars":2},"5":{"stars":4}}}`)
+  store_old_saves(tab, [("4", `{"best":19,"stars":2}`), ("5", `{"stars":4}`)])
   choose(tab, "ADE")
   tab.reload()
   tab.click("Orchards")
@@ -111,32 +111,33 @@ test "whichever record is damaged, and however, the rest last through a save" {
     `{"ladders":"ADH"}`,
     `{"ladders":[7]}`,
   )
-  sound_records = [(2, "ABD"), (3, "ADG"), (4, "ADH")].map(((number, ladder)) => {
-    `"N":{"ladders":["L"],"best":1N,"stars":1}`.replace("N", "{number}").replace("L", ladder)
-  })
+  whole_entries: List<(Text, Text)> = [
+    ("2", `{"ladders":["ABD"],"best":12,"stars":1}`),
+    ("3", `{"ladders":["ADG"],"best":13,"stars":1}`),
+    ("4", `{"ladders":["ADH"],"best":14,"stars":1}`),
+  ]
 
-  var entries = copy sound_records
-  entries[damaged] = "\"{damaged + 2}\":{damage}"
+  var entries = copy whole_entries
+  entries[damaged].1 = damage
   tab = open_quietly("/")
-  tab.store(:local, "orchards", `{"by_key":{` + entries.join(",") + `}}`)
+  store_old_saves(tab, entries)
   tab.reload()
   choose(tab, "ADE")
 
   kept = tab.stored(:local, "orchards") else panic("the text is still there")
-  for i, record in sound_records {
-    expect kept.contains(record) == (i != damaged)
-    tab.visit("/?orchard={i + 2}")
+  for i, (key, entry) in whole_entries {
+    expect kept.contains("\"{key}\":{entry}") == (i != damaged)
+    tab.visit("/?orchard={key}")
     expect tab.is_visible("Your best: {12 + i}") == (i != damaged)
     expect tab.count(css(".ladder")) == Int(i != damaged)
   }
 }
 
 test "what the last version saved carries over, even if a link is the first thing to be opened" {
-  tab = test_tabs.open_blank_tab()
-  tab.store(:local, "sound", "false")
-  fifth = `"5":{"ladders":["BDC","EIG",""],"best":11,"stars":1}`
-  knotty = `"knotty-7":{"ladders":["ELM","","","",""],"best":0,"stars":0}`
-  tab.store(:local, "orchards", `{"by_key":{` + "{fifth},{knotty}" + `}}`)
+  tab = playing.blank_quiet_tab()
+  fifth = `{"ladders":["BDC","EIG",""],"best":11,"stars":1}`
+  knotty = `{"ladders":["ELM","","","",""],"best":0,"stars":0}`
+  store_old_saves(tab, [("5", fifth), ("knotty-7", knotty)])
   tab.visit("/?orchard=knotty-7&ladder=KQS")
   expect stones(tab) == ["ELM", "KQS", "", "", ""] and tally(tab) == ["12 of 33 in reach"]
   tab.click("Clear")

@@ -1,4 +1,6 @@
-// A small orchard that the tests of the rules share, and a way to write ladders by their letters.
+// The orchards and plans that the tests of the rules share, and a way to stand a ladder by its
+// letters.
+import random
 import ./geometry { Point }
 import ./orchard { Orchard }
 import ./plan { Picker, Plan }
@@ -22,6 +24,17 @@ pub fn stand(edit plan: Plan, picker: Picker, feet: Str) {
 
 pub fn orchard_at(key: Str) -> Orchard {
   (Puzzle.from_key(key) else panic("that key names no orchard")).level().orchard
+}
+
+// The ladders that are left standing after forty tries at random stances.
+pub fn random_plan(key: Str, seed: Int) -> Plan {
+  var plan = Plan(orchard_at(key)), rng = random.new(seed)
+  for _ in 0..40 {
+    feet = rng.sample(plan.orchard.spots, 3)
+    plan.stand(rng.below(plan.ladders.size), feet[0], feet[1], feet[2]) catch _ { continue }
+  }
+
+  plan
 }
 
 pub fn trail_keys() -> List<Text> {

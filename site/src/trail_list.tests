@@ -1,5 +1,6 @@
-import test_tabs { css, open_blank_tab }
-import ./playing { open_quietly }
+import test_tabs { css }
+import ./playing { blank_phone, open_quietly }
+import ./stored { store_old_saves }
 
 with test_tabs
 
@@ -7,8 +8,11 @@ test "a trail's list has the stars of each of its orchards, and follows another 
   tab = open_quietly("/")
   tab.click("Orchards")
   tab.click("See all 200 Knotty orchards")
-  saved = `{"by_key":{"knotty-2":{"stars":3},"knotty-200":{"stars":1},"tricky-3":{"stars":2}}}`
-  tab.store(:local, "orchards", saved)
+  store_old_saves(tab, [
+    ("knotty-2", `{"stars":3}`),
+    ("knotty-200", `{"stars":1}`),
+    ("tricky-3", `{"stars":2}`),
+  ])
   expect tab.texts(css(".stops strong")) == List.filled_by(200, i => "{i + 1}")
   expect [1, 2, 3, 200].map(n => tab.count(css("#stop-{n} .won"))) == [0, 3, 0, 1]
   expect tab.count(css(".stops .won")) == 4
@@ -19,7 +23,7 @@ test "a trail's list has the stars of each of its orchards, and follows another 
 
 test "the keys go through the list from where Continue would, and Escape goes back" {
   tab = open_quietly("/")
-  tab.store(:local, "orchards", `{"by_key":{"gentle-1":{"stars":1}}}`)
+  store_old_saves(tab, [("gentle-1", `{"stars":1}`)])
   tab.press_in("Orchards", "enter")
   tab.press_in("See all 200 Tricky orchards", "enter")
   tab.press("escape")
@@ -41,9 +45,7 @@ test "the keys go through the list from where Continue would, and Escape goes ba
 }
 
 test "both dialogs fit a small phone, where a finger can open any orchard" {
-  tab = open_blank_tab()
-  tab.add_touch_screen()
-  tab.resize(320, 640)
+  tab = blank_phone(320, 640)
   tab.visit("/")
   tab.tap("Orchards")
   expect not tab.overflows_horizontally(css(".gallery"))
