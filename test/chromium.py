@@ -182,9 +182,16 @@ class Tab:
     def press(self, label):
         self.run(f"{button(label)}.click()")
 
+    def play(self, *steps):
+        """A step in capitals, such as "BCD EGI", chooses those spots. Any other is a button."""
+        for step in steps:
+            if step.isupper():
+                self.choose(step)
+            else:
+                self.press(step)
+
     def harvest(self):
-        self.press("Send up the pickers")
-        self.press("Skip")
+        self.play("Send up the pickers", "Skip")
 
 
 def button(label):

@@ -23,13 +23,14 @@ for (const [type, method, writes] of [
 
 FIRST_LADDERS = {"knotty-7": "ELM", "1": "ADE"}
 
-# `shows` is what the step makes its orchard say, when it's the only one.
-Step = namedtuple("Step", "name orchard act shows is_link", defaults=[False])
+# `shows` is what the step makes its orchard say, when it's the only one. Only a link has `sent`,
+# which is its ladder's letters.
+Step = namedtuple("Step", "name orchard act shows sent", defaults=[None])
 
 
 def link(letters, shows):
     address = f"?orchard=knotty-7&ladder={letters}"
-    return Step(f"link {letters}", "knotty-7", lambda tab: tab.start_visit(address), shows, True)
+    return Step(f"link {letters}", "knotty-7", lambda tab: tab.start_visit(address), shows, letters)
 
 
 def stand(letters, shows):
@@ -68,7 +69,7 @@ def cross(browser, paused_step, other_step):
         watchers[orchard].choose(FIRST_LADDERS[orchard])
     paused, other = Tab(browser), Tab(browser)
     for tab, step in [(paused, paused_step), (other, other_step)]:
-        if not step.is_link:
+        if step.sent is None:
             tab.visit(f"?orchard={step.orchard}")
             tab.expect(" paces wide", ".crew")
 
@@ -88,7 +89,7 @@ def cross(browser, paused_step, other_step):
 
 def check_both_last(browser, paused_step, other_step, ladders):
     tabs, watchers = cross(browser, paused_step, other_step)
-    ladders = ladders or ["ELM", paused_step.name[-3:], other_step.name[-3:]]
+    ladders = ladders or ["ELM", paused_step.sent, other_step.sent]
     ladders = ladders + [""] * (5 - len(ladders))
 
     def check(step, tab):

@@ -74,11 +74,11 @@ def unseen_controls(tab):
 
 
 def every_control_shows(tab):
-    """Goes through each screen and state of the page. A step in capitals chooses those stones."""
+    """Goes through each screen and state of the page."""
     steps = ["BCD EGI", "Sound", "Hint", "Take it down", "Hint", "Undo", "Send up the pickers"]
     steps += ["Skip", "How to play", "Back to the orchard", "Orchards"]
     for step in steps + ["See all 200 Gentle orchards"]:
-        tab.choose(step) if step.isupper() else tab.press(step)
+        tab.play(step)
         unseen = unseen_controls(tab)
         assert not unseen, f"after {step}, these can't be seen: {unseen}"
 

@@ -24,9 +24,7 @@ def kill_soon(browser):
 
 def every_kind_of_save(browser):
     for address, steps, _ in SAVES:
-        tab = browser.open(f"?orchard={address}")
-        for step in steps:
-            tab.choose(step) if step.isupper() else tab.press(step)
+        browser.open(f"?orchard={address}").play(*steps)
     kill_soon(browser)
 
     # Whatever is opened first has to wait for what was saved, be it a link or no orchard at all.

@@ -113,8 +113,7 @@ def every_phone_has_room(browser, steps, advice):
     phone.visit("?orchard=knotty-7")
     phone.choose("ELM")
     phone.visit("?orchard=knotty-7&ladder=LMP")
-    for step in steps:
-        phone.choose(step) if step.isupper() else phone.press(step)
+    phone.play(*steps)
     phone.expect(advice)
 
     # These are the ends of what's promised, and both sides of where the layout changes.
