@@ -42,6 +42,12 @@ DJP = link("DJP", "12 of 33 in reach")
 AHI = stand("AHI", "13 of 33 in reach")
 CLEAR = Step("clear", "knotty-7", lambda tab: tab.press("Clear"), "Hazel\nWaiting")
 HARVEST = Step("harvest", "knotty-7", Tab.harvest, "Your best: 7")
+BETTER_HARVEST = Step(
+    "better harvest",
+    "knotty-7",
+    lambda tab: tab.play("AHI", "Send up the pickers", "Skip"),
+    "Your best: 13",
+)
 FAR_HARVEST = Step("harvest in 1", "1", Tab.harvest, "Your best: 16")
 FAR_CLEAR = Step("clear 1", "1", lambda tab: tab.press("Clear"), "Hazel\nWaiting")
 
@@ -110,6 +116,12 @@ with Browser() as browser:
     for one, another, ladders in PAIRS:
         check_both_last(browser, one, another, ladders)
         check_both_last(browser, another, one, ladders)
+
+    # A worse harvest that's written last doesn't replace a best that its tab hadn't heard of.
+    tabs, watchers = cross(browser, HARVEST, BETTER_HARVEST)
+    for tab in [tabs[HARVEST], watchers["knotty-7"]]:
+        tab.visit("?orchard=knotty-7")
+        tab.expect(BETTER_HARVEST.shows)
 
     # Where there's no room for both, mine stays, and the link's tab names the one that's left down.
     mine = stand("BKQ", "9 of 33 in reach")

@@ -16,6 +16,6 @@ test "no basket hangs under fruit that's left, or on another, in the season" (se
   expect_clear_baskets("{each(1..=12)}", seed)
 }
 
-test "nor does one on a trail" {
+test "no basket hangs under fruit that's left, or on another, on a trail" {
   for i, key in trail_keys() { expect_clear_baskets(key, i) }
 }

@@ -47,7 +47,7 @@ test "triangles are apart unless a corner is inside or edges cross" (points: [Po
   expect are_apart(one, other) == not meet_somewhere(one, other)
 }
 
-test "the same holds for every pair on a small grid, where most cases are borderline" {
+test "triangles are apart unless they meet, for every pair on a small grid of borderline cases" {
   points = List.filled_by(16, i => Point(i % 4, i / 4))
   var shapes = List<Triangle>()
   for c in 0..16 {

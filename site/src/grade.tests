@@ -19,7 +19,7 @@ test graded {
   "wild-8"     => (23, 24, :tricky)
 }
 
-// In those two, a tie that's broken the wrong way gives another grade.
+// In wild-23 and wild-1, a tie that's broken the wrong way gives another grade.
 expect model.grabs(orchard_at("wild-23")).has(10) and model.grabs(orchard_at("wild-1")).has(16)
 
 test "a wild orchard's best grab and grade are what the model finds" (seed: u32) {
@@ -29,7 +29,9 @@ test "a wild orchard's best grab and grade are what the model finds" (seed: u32)
   expect Grade.of(orchard, best).title == model.grade(orchard, best)
 }
 
-test "so is the best grab where stances or fruit run out before the ladders do" (seed: Int) {
+test "the best grab is the model's where stances or fruit run out before the ladders do" (
+  seed: Int,
+) {
   var rng = random.new(seed)
   points = rng.sample(List.filled_by(63, i => Point(i % 9, i / 9)), 24)
   crop = points[12..12 + rng.below(13)].map(at => Fruit { at, kind: Kind.all[rng.below(3)] })

@@ -4,12 +4,12 @@ test "following the hints leads from any muddle to a perfect harvest" {
   follow_hints("{each(1..=12)}", each(0..3))
 }
 
-test "it does in daily and wild orchards too" {
+test "the hints lead to a perfect harvest in daily and wild orchards" {
   number = each(10..30)
   follow_hints(each("2027-01-{number}", "wild-{number}"), number)
 }
 
-test "and on the trails" {
+test "the hints lead to a perfect harvest on the trails" {
   number = each(1..=20) * 10
   follow_hints("{each("gentle", "tricky", "knotty")}-{number}", number)
 }

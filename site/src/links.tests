@@ -46,16 +46,18 @@ test "a day's link and the largest seed's give the orchards that they always hav
     """
 }
 
-test "so do the season, two years of days and a thousand seeds" {
+test "the season, two years of days and a thousand seeds give the orchards that they always have" {
   expect fingerprint(List.filled_by(12, i => "{i + 1}")) == "e1a221c08061e0e8"
   expect fingerprint(days_from("2027-01-01", 731)) == "457fb7683d8f1493"
   expect fingerprint(List.filled_by(1000, i => "wild-{i * 1001}")) == "28c62489f2820091"
 }
 
-test "so does every trail orchard" { expect fingerprint(trail_keys()) == "c3c2359ef51f7f31" }
+test "every trail link gives the orchard that it always has" {
+  expect fingerprint(trail_keys()) == "c3c2359ef51f7f31"
+}
 
 // The tests above run as native code, but a browser grows its orchards in JavaScript.
-test "the page draws those same orchards" with test_tabs {
+test "the page draws the same orchards as the pinned ones" with test_tabs {
   key = each(
     "2027-01-08",
     "wild-0",

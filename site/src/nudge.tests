@@ -7,7 +7,7 @@ test "a ladder is written in alphabetical order, however it was stood" {
   expect plan.ladders[0].map(ladder => write(plan.orchard, ladder)) == "ABF"
 }
 
-test "it stands for the first picker who's waiting, in any order and either case" {
+test "a link's ladder stands for the first picker who's waiting, in any order and either case" {
   var plan = sample_plan()
   stand(edit plan, 1, "CDH")
   expect receive(edit plan, each("ABF", "fba", "bFa")) == :stood(0)

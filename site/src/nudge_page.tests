@@ -23,7 +23,7 @@ test "a link stands its ladder, which is saved and earns nothing until the harve
   expect tab.has_text(css(".caption"), "Your best: 2")
 }
 
-test "it goes to the first picker who's waiting, as one move that another tab follows" {
+test "a link goes to the first picker who's waiting, as one move that another tab follows" {
   tab = open_quietly("/?orchard=knotty-7")
   choose(tab, "ELM AHI DJP")
   tab.click("Take down Rowan's ladder")

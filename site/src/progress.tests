@@ -1,6 +1,6 @@
 import test_tabs { css, wait }
 import ./playing { choose, crew_counts, harvest_now, held_spots, open_quietly, stones, tally }
-import ./stored { store_old_saves }
+import ./stored { store_old_saves, store_save }
 
 with test_tabs
 
@@ -32,7 +32,30 @@ test "a worse harvest doesn't replace the best, even from another tab that ends 
   expect worse.is_visible("1 of 36 stars")
 }
 
-test "nor does it replace a best that was saved while it played, unheard" {
+test "a worse harvest doesn't replace a best that another tab saved while it played" {
+  tab = open_quietly("/?orchard=4")
+  choose(tab, "ADH")
+  tab.click("Send up the pickers")
+  store_save(tab, "4", 1, `{"harvested":[17,1]}`)
+  wait(10s)
+  expect tally(tab)[0] == "6 of 23 picked"
+  tab.reload()
+  expect tab.is_visible("Your best: 17") and crew_counts(tab) == ["6"]
+}
+
+// A page test always hears of a save. test/crossed_saves.py has a real tab that doesn't.
+test "a best outlasts a worse harvest that's saved later, by a tab that hadn't heard of it" {
+  tab = open_quietly("/?orchard=4")
+  choose(tab, "ADH GIJ")
+  harvest_now(tab)
+  store_save(tab, "4", 9_000_000_000_000, `{"harvested":[6,0]}`)
+  tab.reload()
+  expect tab.is_visible("Your best: 17")
+  tab.click("Orchards")
+  expect tab.is_visible("1 of 36 stars")
+}
+
+test "a worse harvest doesn't replace a best that an earlier version's tab saved, unheard" {
   tab = open_quietly("/?orchard=4")
   choose(tab, "ADH")
   tab.click("Send up the pickers")
@@ -79,11 +102,16 @@ test "a move in a tab that was left open keeps the ladders that were stood in an
   expect crew_counts(idle) == ["6", "11", "6"]
 }
 
-test "a hidden tab follows another's move, and drops the feet in hand" {
+test "a hidden tab follows the move of a tab of any version, and drops the feet in hand" {
   tab = open_quietly("/?orchard=4")
   choose(tab, "CE")
   tab.hide()
-  store_old_saves(tab, [("4", `{"ladders":["ADH","GIJ"]}`)])
+  if each("today's version", "an earlier version") == "today's version" {
+    choose(open_quietly("/?orchard=4"), "ADH GIJ")
+  } else {
+    store_old_saves(tab, [("4", `{"ladders":["ADH","GIJ"]}`)])
+  }
+
   tab.show()
   expect crew_counts(tab) == ["6", "11"] and held_spots(tab).is_empty()
 }

@@ -21,14 +21,14 @@ test "a key that names no orchard is refused" {
     is none
 }
 
+test "a number that's not on a trail is refused" {
+  expect Puzzle.from_key(each("gentle-0", "knotty-201", "tricky-", "tricky--1", "gentle", "hard-1"))
+    is none
+}
+
 test "each day has its own orchard" {
   today = Puzzle.from_key("2027-01-11")?.level()
   expect today != Puzzle.from_key(each("2027-01-12", "2027-11-01", "2028-01-11"))?.level()
-}
-
-test "so is a number that's not on a trail" {
-  expect Puzzle.from_key(each("gentle-0", "knotty-201", "tricky-", "tricky--1", "gentle", "hard-1"))
-    is none
 }
 
 test "each orchard leads to the next, through the season and then all three trails" {

@@ -1,18 +1,20 @@
 import test_tabs { css }
 import ./playing { blank_phone, open_quietly }
-import ./stored { store_old_saves }
+import ./stored { store_old_saves, store_save }
 
 with test_tabs
 
-test "a trail's list has the stars of each of its orchards, and follows another tab" {
+test "a trail's list has the stars of each of its orchards, and follows a tab of any version" {
   tab = open_quietly("/")
   tab.click("Orchards")
   tab.click("See all 200 Knotty orchards")
-  store_old_saves(tab, [
-    ("knotty-2", `{"stars":3}`),
-    ("knotty-200", `{"stars":1}`),
-    ("tricky-3", `{"stars":2}`),
-  ])
+  earned = [("knotty-2", 3), ("knotty-200", 1), ("tricky-3", 2)]
+  if each("today's version", "an earlier version") == "today's version" {
+    for i, (key, stars) in earned { store_save(tab, key, i, "\{\"harvested\":[20,{stars}]}") }
+  } else {
+    store_old_saves(tab, earned.map(((key, stars)) => (Text(key), "\{\"stars\":{stars}}")))
+  }
+
   expect tab.texts(css(".stops strong")) == List.filled_by(200, i => "{i + 1}")
   expect [1, 2, 3, 200].map(n => tab.count(css("#stop-{n} .won"))) == [0, 3, 0, 1]
   expect tab.count(css(".stops .won")) == 4
