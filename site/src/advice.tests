@@ -53,6 +53,21 @@ test "a first hint says that its two feet are down, so only the third is chosen"
   expect tally(tab) == ["16 of 16 in reach"]
 }
 
+test "asking a third time repeats the third foot, and no hint is a move" {
+  tab = open_quietly("/?orchard=1")
+  for sentence in [
+    "Two feet are down, on A and E. Choose the third, or ask again.",
+    "The third foot goes on D.",
+    "The third foot goes on D.",
+  ] {
+    tab.press("?")
+    expect advice(tab) == sentence and held_spots(tab) == ["A", "E"]
+  }
+
+  tab.click("Cancel")
+  expect held_spots(tab).is_empty() and tab.is_disabled("Undo")
+}
+
 test "a hint doesn't blame the one ladder that's well placed" {
   // A perfect harvest here is BCD, GHK and FIJ.
   tab = open_quietly("/?orchard=5")

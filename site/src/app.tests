@@ -71,3 +71,13 @@ test "on a phone that's on its side, the advice and the whole board show togethe
   board = tab.bounding_box(css(".board"))
   expect not board.overlaps(tab.bounding_box(css(".advice"))) and board.height >= 250.0
 }
+
+test "the board is as wide as each layout lets it be" {
+  set_time_limit(120s)
+  (width, height, board_width) =
+    each((1280, 800, 824), (390, 800, 370), (844, 390, 435), (568, 320, 320), (400, 240, 306))
+  tab = if width < 1000 { playing.blank_phone(width, height) } else { test_tabs.open_blank_tab() }
+  tab.resize(width, height)
+  tab.visit("/?orchard=5")
+  expect (tab.bounding_box(css(".board")).width.round() - F64(board_width)).abs() <= 1.0
+}

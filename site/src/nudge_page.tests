@@ -1,5 +1,5 @@
 // Sending a ladder and opening its link, as the two players see them.
-import test_tabs { css, wait }
+import test_tabs { BrowserTab, css, wait }
 import ./copier { Copier }
 import ./playing { advice, blank_phone, choose, held_spots, open_quietly, stones, tally }
 import ./stored { store_old_saves }
@@ -40,6 +40,61 @@ test "a link goes to the first picker who's waiting, as one move that another ta
   tab.click("Undo")
   tab.reload()
   expect tally(tab) == ["12 of 33 in reach"] and tally(other) == ["12 of 33 in reach"]
+}
+
+test "of two links that are opened in turn, Undo takes down only the last one's ladder" {
+  tab = open_quietly("/?orchard=knotty-7")
+  choose(tab, "ELM")
+  for letters in ["KQS", "DJP"] { tab.visit("/?orchard=knotty-7&ladder={letters}") }
+  expect advice(tab) == "A friend sent Olive's ladder." and tally(tab) == ["17 of 33 in reach"]
+  tab.click("Undo")
+  expect stones(tab) == ["ELM", "KQS", "", "", ""] and tab.is_disabled("Undo")
+  expect tally(tab) == ["12 of 33 in reach"]
+  tab.reload()
+  expect tally(tab) == ["12 of 33 in reach"]
+}
+
+fn start_harvest_in_fifth() -> BrowserTab {
+  tab = open_quietly("/?orchard=5")
+  choose(tab, "BCD EGI")
+  tab.click("Send up the pickers")
+  wait(1200ms)
+  tab
+}
+
+test "a harvest carries on when another tab opens a link that's refused" {
+  tab = start_harvest_in_fifth()
+  linked = open_quietly("/?orchard=5&ladder=FHJ")
+  expect advice(linked) == "A friend sent FHJ, but it would tangle with Rowan's ladder."
+  expect advice(tab) == "Up they go…"
+  wait(10s)
+  expect tally(tab)[0] == "11 of 21 picked" and tab.is_visible("Your best: 11")
+}
+
+test "a harvest is called off when another tab opens a link whose ladder stands" {
+  tab = start_harvest_in_fifth()
+  linked = open_quietly("/?orchard=5&ladder=HJL")
+  expect advice(linked) == "A friend sent Olive's ladder."
+  wait(10s)
+  for shown in [tab, linked] {
+    expect stones(shown) == ["BCD", "EGI", "HJL"] and tally(shown) == ["11 of 21 in reach"]
+    expect shown.texts(css(".caption")) == ["Orchard 5 of 12"]
+  }
+}
+
+test "when another tab makes room for a refused ladder, it stands only if it's opened again" {
+  tab = open_quietly("/?orchard=5")
+  choose(tab, "BCD EGI")
+  linked = open_quietly("/?orchard=5&ladder=FHJ")
+  tab.click("Take down Rowan's ladder")
+  for shown in [tab, linked] {
+    expect stones(shown) == ["BCD", "", ""] and tally(shown) == ["9 of 21 in reach"]
+    expect advice(shown) == "Choose three lettered stones to stand Rowan's ladder under the fruit."
+  }
+
+  linked.visit("/?orchard=5&ladder=FHJ")
+  expect advice(linked) == "A friend sent Rowan's ladder."
+  expect tally(linked) == ["14 of 21 in reach"]
 }
 
 test "with every ladder up, the advice spells the one that was sent, unless it's up too" {

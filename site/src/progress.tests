@@ -75,6 +75,13 @@ test "an address that names no orchard opens the first that has no star" {
   expect tab.is_visible("Elbow Room") and tab.address() == "/?orchard=2"
 }
 
+test "when the whole season has a star, the bare address opens its first orchard" {
+  tab = open_quietly("/?orchard=5")
+  for number in 1..=12 { store_save(tab, "{number}", number, `{"harvested":[12,1]}`) }
+  tab.visit("/")
+  expect tab.address() == "/?orchard=1" and tab.title() == "First Rung · Three Legs in the Orchard"
+}
+
 test "the game can be played when nothing can be saved" {
   tab = open_quietly("/?orchard=4")
   tab.set_storage_full(true)
@@ -180,6 +187,22 @@ test "what the last version saved carries over, even if a link is the first thin
   expect tab.is_visible("Your best: 11") and tally(tab) == ["11 of 21 in reach"]
   tab.click("Orchards")
   expect tab.is_visible("1 of 36 stars")
+}
+
+test "an earlier version's best stands until it's beaten, and its text is never changed" {
+  old_text = `{"by_key":{"5":{"ladders":["BDC","EIG",""],"best":11,"stars":1}}}`
+  tab = playing.blank_quiet_tab()
+  tab.store(:local, "orchards", old_text)
+  tab.visit("/?orchard=5")
+  tab.click("Take down Rowan's ladder")
+  harvest_now(tab)
+  expect tally(tab)[0] == "9 of 21 picked" and tab.is_visible("Your best: 11")
+  choose(tab, "GHK FIJ")
+  harvest_now(tab)
+  tab.reload()
+  expect tally(tab) == ["19 of 21 in reach"] and tab.is_visible("Your best: 19")
+  tab.click("Orchards")
+  expect tab.is_visible("3 of 36 stars") and tab.stored(:local, "orchards") == old_text
 }
 
 test "saved text that can't be read at all is kept, with no message, and play goes on" {

@@ -85,3 +85,17 @@ test "a move replaces its own orchard's moves and links, and no harvest" {
   )
   expect replaced_by_move(saves, knotty_7).sorted() == ["a", "c"]
 }
+
+// Players' browsers hold these, so if this test fails, mend the code and not the text.
+test "each kind of save is stored as it always has been" {
+  (deed, text) = each(
+    (
+      Deed.moved(Move { ladders: ["ELM", ""], earlier: ["KQS"] }),
+      `{"moved":{"ladders":["ELM",""],"earlier":["KQS"]}}`,
+    ),
+    (:opened_link("sqk"), `{"opened_link":"sqk"}`),
+    (:harvested(17, 1), `{"harvested":[17,1]}`),
+  )
+  stored = `{"orchard_key":"knotty-7","order":5,"deed":` + text + "}"
+  expect json.encode(saved(5, deed)) == stored and json.try_decode<Save>(stored) == saved(5, deed)
+}
