@@ -1,4 +1,4 @@
-// The claims stop at Round and Records. This checks the handlers that drive them, by playing long
+// The claims stop at Round and Bests. This checks the handlers that drive them, by playing long
 // random games on the page and in a notebook, and comparing the two after every step.
 import random { Rng }
 import test_tabs { BrowserTab, css, wait }
@@ -59,14 +59,14 @@ fn Plot.letters(self, feet: Feet) -> List<Text> { feet.map(foot => @orchard.lett
 data Notebook {
   open: Plot,
   other: Plot,
-  earlier: List<List<Feet?>> = [],
-  later: List<List<Feet?>> = [],
+  to_undo: List<List<Feet?>> = [],
+  to_redo: List<List<Feet?>> = [],
   phase: round.Phase = :planning,
 }
 
 fn Notebook.begin_move(edit self) {
-  @earlier.push(@open.ladders)
-  @later = []
+  @to_undo.push(@open.ladders)
+  @to_redo = []
   @phase = :planning
 }
 
@@ -108,15 +108,15 @@ fn Notebook.play(edit self, step: Step, tab: BrowserTab, edit rng: Rng) {
       @set_ladder(picker, none)
     }
     :undo => {
-      ladders = @earlier.pop() else return
+      ladders = @to_undo.pop() else return
       tab.click("Undo")
-      @later.push(replace(edit @open.ladders, ladders))
+      @to_redo.push(replace(edit @open.ladders, ladders))
       @phase = :planning
     }
     :redo => {
-      ladders = @later.pop() else return
+      ladders = @to_redo.pop() else return
       tab.click("Redo")
-      @earlier.push(replace(edit @open.ladders, ladders))
+      @to_undo.push(replace(edit @open.ladders, ladders))
       @phase = :planning
     }
     :send => {
@@ -175,8 +175,8 @@ fn Notebook.check(self, tab: BrowserTab) {
 
   shown_best = tab.texts(css(".caption span")).get(1)?.lower_ascii()
   expect shown_best == if @open.best > 0 { some("your best: {@open.best}") } else { none }
-  expect tab.is_disabled("Undo") == @earlier.is_empty()
-  expect tab.is_disabled("Redo") == @later.is_empty()
+  expect tab.is_disabled("Undo") == @to_undo.is_empty()
+  expect tab.is_disabled("Redo") == @to_redo.is_empty()
 }
 
 test "what's shown and saved follows the ladders through any game" with test_tabs {

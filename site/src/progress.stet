@@ -1,38 +1,36 @@
 // Keeps the saves in the browser, where they outlast a crash and every tab hears of them.
 import page
 import storage
+import ./bests { Bests }
 import ./grade { Grade }
 import ./harvest { Stars }
 import ./notation
+import ./old_saves { OldSaves }
 import ./orchard { Orchard }
 import ./puzzle { Puzzle, season_puzzles }
-import ./records { Records }
 import ./round { Round }
-import ./saves { Deed, Joined, Move, Save }
+import ./saves { Deed, Joined, Save }
 
 live stored = storage.records<Save>("saves")
+live old_slot = storage.slot(old_saves.storage_key, OldSaves(), from_text: old_saves.read)
 
-// This is what earlier versions saved. It's only ever read.
-live earlier = storage.slot("orchards", Records(), from_text: records.read_saved)
-
-live bests = with_harvests(@earlier.value, @stored.all)
+live old_bests = @old_slot.value.bests()
+live bests = with_harvests(@old_bests, @stored.all)
 
 pub live is_loaded = not @stored.is_loading
 pub live season_stars = season_puzzles().sum(stars_in)
 
-fn with_harvests(take known: Records, all: Map<Text, Save>) -> Records {
+fn with_harvests(take known: Bests, all: Map<Text, Save>) -> Bests {
   known.add_harvests(all)
   known
 }
 
-pub fn best_in(puzzle: Puzzle) -> Size { @bests.at(puzzle.key()).best }
+pub fn best_in(puzzle: Puzzle) -> Size { @bests.at(puzzle.key()).count }
 
 pub fn stars_in(puzzle: Puzzle) -> Stars { @bests.at(puzzle.key()).stars }
 
-fn earlier_ladders(puzzle: Puzzle) -> List<Text> { @earlier.value.at(puzzle.key()).ladders }
-
 pub fn ladders_in(puzzle: Puzzle, orchard: Orchard) -> Joined {
-  own = saves.own_ladders(@stored.all, puzzle, earlier_ladders(puzzle))
+  own = @old_slot.value.newest_ladders(@stored.all, puzzle)
   saves.join_links(@stored.all, puzzle, notation.restore(orchard, own))
 }
 
@@ -47,7 +45,7 @@ pub fn next_on(grade: Grade) -> Puzzle { :trail(grade, @bests.next_on(grade)) }
 // The new move and the removals are stored all or none.
 pub fn save_move(round: Round) {
   replaced = saves.replaced_by_move(@stored.all, round.puzzle)
-  move = Move { ladders: notation.write(round.plan), earlier: earlier_ladders(round.puzzle) }
+  move = @old_slot.value.move_to(round.plan, round.puzzle)
   _ = add(round.puzzle, :moved(move))
   for id in replaced { @stored.remove(id) }
 }

@@ -78,5 +78,5 @@ pub fn Puzzle.level(self) -> Level {
   }
 }
 
-// A link opens the orchard that it was made for, so no two orchards share a link or a record.
+// A link opens the orchard that it was made for, so no two orchards share a link or a save.
 pub proof fn key_reads_back(puzzle: Puzzle) { claim Puzzle.from_key(puzzle.key()) == puzzle }

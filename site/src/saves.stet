@@ -2,15 +2,14 @@
 // so a tab that hasn't yet heard of another's save can't erase it.
 import json { Json }
 import ./harvest { Stars }
-import ./notation
 import ./nudge { Arrival }
 import ./plan { Plan }
 import ./puzzle { Puzzle }
 import ./round { Round }
 
-// `earlier` has the ladders that an earlier version had saved when the move was made.
-pub data Move { ladders: List<Text>, earlier: List<Text> = [] }
-pub Move is Json
+// Only old_saves.stet uses `old_ladders`.
+pub data Move { ladders: List<Text>, old_ladders: List<Text> = [] }
+pub Move is Json { old_ladders as "earlier" }
 
 pub type Deed = moved(Move) | opened_link(letters: Text) | harvested(count: Size, stars: Stars)
 
@@ -58,20 +57,7 @@ pub fn replaced_by_move(saves: Map<Text, Save>, puzzle: Puzzle) -> List<Text> {
   ids
 }
 
-// The ladders as the player last left them. `earlier` is what an earlier version has saved for this
-// orchard, which is empty if it has saved no move. One of its tabs may still be open, so if that
-// has changed since the last move here, it's the newer.
-pub fn own_ladders(saves: Map<Text, Save>, puzzle: Puzzle, earlier: [Text]) -> List<Text> {
-  claim if every _, save in saves { not is_move_in(save, puzzle) } { result == earlier }
-  claim if last_move(saves, puzzle) is some(move) and earlier == move.earlier {
-    result == move.ladders
-  }
-
-  move = last_move(saves, puzzle) else return earlier
-  if earlier.is_empty() or earlier == move.earlier { move.ladders } else { earlier }
-}
-
-fn last_move(saves: Map<Text, Save>, puzzle: Puzzle) -> Move? {
+pub fn last_move(saves: Map<Text, Save>, puzzle: Puzzle) -> Move? {
   claim (result is none) == every _, save in saves { not is_move_in(save, puzzle) }
   claim if result is some(move) {
     any _, last in saves {
@@ -104,7 +90,7 @@ fn last_move(saves: Map<Text, Save>, puzzle: Puzzle) -> Move? {
   move
 }
 
-spec fn is_move_in(save: Save, puzzle: Puzzle) -> Bool {
+pub spec fn is_move_in(save: Save, puzzle: Puzzle) -> Bool {
   save.orchard_key == puzzle.key() and save.deed is :moved(_)
 }
 

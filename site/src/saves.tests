@@ -37,15 +37,8 @@ test "every tab takes the same move for the last, even in a tie" (seed: u8) {
     ],
     seed,
   )
-  expect own_ladders(saves, knotty_7, []) == ["ELM"]
-  expect own_ladders(saves, :numbered(2), ["ABD"]) == ["ABD"]
-}
-
-test "an earlier version's ladders give way to a move, unless it has saved others since" {
-  saves = heard_in_any_order([saved(1, :moved(Move { ladders: [""], earlier: ["ELM"] }))], 0)
-  expect own_ladders(saves, knotty_7, ["ELM"]) == [""]
-  expect own_ladders(saves, knotty_7, []) == [""]
-  expect own_ladders(saves, knotty_7, ["ELM", "AHI"]) == ["ELM", "AHI"]
+  expect last_move(saves, knotty_7)?.ladders == ["ELM"]
+  expect last_move(saves, :numbered(2)) is none
 }
 
 test "links join my ladders oldest first, and one with no room is left down" (seed: u8) {
@@ -90,7 +83,7 @@ test "a move replaces its own orchard's moves and links, and no harvest" {
 test "each kind of save is stored as it always has been" {
   (deed, text) = each(
     (
-      Deed.moved(Move { ladders: ["ELM", ""], earlier: ["KQS"] }),
+      Deed.moved(Move { ladders: ["ELM", ""], old_ladders: ["KQS"] }),
       `{"moved":{"ladders":["ELM",""],"earlier":["KQS"]}}`,
     ),
     (:opened_link("sqk"), `{"opened_link":"sqk"}`),
