@@ -1,5 +1,6 @@
 // The line under the board, which says what to do next or what went wrong.
 import ./game
+import ./notice
 import ./plan { Refusal }
 import ./pointer
 import ./wording
@@ -9,21 +10,21 @@ fn shown_refusal() -> Refusal? {
   match pointer.outlook {
     :stands(_) => none
     :refused(reason) if not game.hand.feet().is_empty() => reason
-    else => if game.notice is some(:refused(reason)) { reason } else { none }
+    else => if notice.shown is some(:refused(reason)) { reason } else { none }
   }
 }
 
 fn sentence() -> Text {
   match game.phase {
     :planning => guidance()
-    :picking => link_news() else "Up they go…"
-    :finished => link_news() else wording.verdict(game.round)
+    :picking => word_on_copying() else "Up they go…"
+    :finished => word_on_copying() else wording.verdict(game.round)
   }
 }
 
 // A link can be copied at any time, even during a harvest.
-fn link_news() -> Text? {
-  match game.notice {
+fn word_on_copying() -> Text? {
+  match notice.shown {
     some(:link_copied) => "Link copied."
     some(:link_to_copy(link)) => "Copy this link: {link}"
     else => none
@@ -33,11 +34,11 @@ fn link_news() -> Text? {
 fn guidance() -> Text {
   if shown_refusal() is some(reason) { return wording.refusal(reason) }
   if pointer.outlook is :stands(ladder) { return wording.stance(ladder, game.plan.orchard) }
-  match game.notice {
+  match notice.shown {
     some(:hint(hint)) => wording.hint(hint, game.plan.orchard)
     some(:third_foot(spot)) => "The third foot goes on {game.plan.orchard.letter_of(spot)}."
     some(:arrived(arrival, _)) => wording.arrival(arrival)
-    else => link_news() else wording.next_step(game.hand, game.plan)
+    else => word_on_copying() else wording.next_step(game.hand, game.plan)
   }
 }
 

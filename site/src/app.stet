@@ -11,6 +11,7 @@ import ./keys
 import ./panel { Panel }
 import ./progress
 import ./sound
+import ./visit  // Nothing calls it, but its tasks start with the page.
 
 with Copier = BrowserCopier {}
 

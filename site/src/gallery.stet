@@ -2,6 +2,7 @@
 import icons { Icon }
 import locale
 import widgets/dialog
+import ./address
 import ./drawing { pace }
 import ./game
 import ./grade { Grade }
@@ -44,7 +45,7 @@ pub view Gallery(on.close) {
       <button
         class="plain tile"
         on.click={
-          game.open_wild()
+          address.open_wild()
           on.close()
         }
       >

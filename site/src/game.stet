@@ -1,14 +1,10 @@
 // The orchard that's open, the ladders in it, and the harvest as it plays out.
-import browser
-import router
 import extra/undo
-import ./copier { Copier }
+import ./address
 import ./geometry { Point }
 import ./hand { Hand }
-import ./hints { Hint }
-import ./ladder { Ladder }
-import ./nudge { Arrival }
-import ./plan { Picker, Plan, Refusal }
+import ./notice
+import ./plan { Picker, Plan }
 import ./progress
 import ./puzzle { Puzzle }
 import ./round { Round }
@@ -18,19 +14,7 @@ const climb_time = 1100ms
 const pick_time = 130ms
 const landing_time = 500ms
 
-// What the player was last told. A hint names a ladder's third foot only if it's asked for again.
-// A link has a save unless it couldn't be read.
-pub type Notice =
-  | refused(Refusal)
-  | hint(Hint)
-  | third_foot(Point)
-  | arrived(arrival: Arrival, save_id: Text?)
-  | link_copied
-  | link_to_copy(Text)
-
-live addressed = Puzzle.from_key(router.query("orchard") else "")
-
-pub var round = Round(wanted_puzzle())
+pub var round = Round(address.wanted_puzzle())
 pub live puzzle = @round.puzzle
 pub live level = @puzzle.level()
 pub live best_possible = @round.best_possible
@@ -38,19 +22,11 @@ pub live plan = @round.plan
 pub live phase = @round.phase
 pub live count = @round.count()
 
-live saved = progress.ladders_in(@puzzle, @plan.orchard)
-
 pub var hand = Hand.empty
-pub var notice: Notice? = none
 pub var history = undo.History<Plan>.new(max_steps: 200)
 
 pub live can_harvest = @phase == :planning and @plan.standing_count() > 0
-pub live can_hint = @phase != :picking
 pub live is_perfect = @round.is_perfect()
-
-fn wanted_puzzle() -> Puzzle {
-  @addressed else (progress.first_without_star() else Puzzle.numbered(1))
-}
 
 task sound_each_pick {
   run while @phase == :picking and @count > 0
@@ -66,50 +42,19 @@ task reward_harvest {
   sound.fanfare(@round.stars())
 }
 
-task follow_address {
-  run while progress.is_loaded
-  restart on @addressed
+// A new round solves its orchard, so the one that's open isn't made again.
+pub fn open(wanted: Puzzle) {
+  if wanted != @puzzle { @round = Round(wanted) }
+}
 
-  // A new round solves its orchard, so the one that the page began with isn't made again.
-  if wanted_puzzle() != @puzzle { @round = Round(wanted_puzzle()) }
-  @round.set_plan(@saved.plan)
+pub fn start_from(saved: Plan) {
+  @round.set_plan(saved)
   @history.clear()
-  let_go()
-  if @addressed is none {
-    router.replace(@puzzle.address())
-  } else if router.query("ladder") is some(letters) {
-    receive_ladder(letters)
-    router.replace(@puzzle.address())
-  }
 }
 
-// Another tab's move is made here too, or the next save from this one would erase it.
-task follow_saved_ladders {
-  run while progress.is_loaded
-  restart on @saved.plan
-
-  if @saved.plan == @plan { return }
-  news = link_news()
-  let_go()
-  @notice = news
+pub fn adopt(saved: Plan) {
   @history.record(@plan)
-  @round.set_plan(@saved.plan)
-}
-
-// A save that crossed with this tab's link may have given its ladder to another picker, or left it
-// no room, so the player is told again.
-fn link_news() -> Notice? {
-  some(:arrived(_, some(id))) = @notice else return none
-  :arrived(try @saved.arrivals.get(id), id)
-}
-
-// After the last trail, there's always another wild one.
-pub fn open_next() {
-  if @puzzle.next() is some(next) { router.push(next.address()) } else { open_wild() }
-}
-
-pub fn open_wild() {
-  router.push(Puzzle.wild(u32(Random.below(1_000_000))).address())
+  @round.set_plan(saved)
 }
 
 pub fn send_pickers() {
@@ -136,7 +81,7 @@ pub fn skip_to_end() {
 
 // The verdict takes the place of any word about a link that was copied during the harvest.
 fn finish_harvest() {
-  @notice = none
+  notice.clear()
   @round.finish()
 }
 
@@ -149,30 +94,13 @@ pub fn choose(spot: Point) {
   if @phase == :picking and @hand.foresee(spot, @plan) is :refused(_) { return }
   call_off_harvest()
   var next = copy @plan
-  @hand = @hand.choose(spot, edit next) catch reason { return refuse(reason) }
-  @notice = none
+  @hand = @hand.choose(spot, edit next) catch reason { return notice.show(:refused(reason)) }
+  notice.clear()
   sound.knock(if next == @plan { @hand.feet().size } else { 5 })
   change_plan(next)
 }
 
-pub fn refuse(reason: Refusal) { @notice = :refused(reason) }
-
-pub fn ask_for_hint() {
-  if not @can_hint or @notice is some(:third_foot(_)) { return }
-  if @notice is some(:hint(:stand(_, feet))) {
-    @notice = :third_foot(feet.c)
-    return
-  }
-
-  let_go()
-  hint = hints.next_step(@plan, @best_possible)
-  @notice = :hint(hint)
-  @hand = match hint {
-    :ready => :empty
-    :take_down(picker) => :selected(picker)
-    :stand(picker, feet) => :two_feet(picker, feet.a, feet.b)
-  }
-}
+pub fn hold(held: Hand) { @hand = held }
 
 pub fn select(picker: Picker) {
   let_go()
@@ -187,7 +115,7 @@ pub fn let_go() {
 
 fn empty_hand() {
   @hand = :empty
-  @notice = none
+  notice.clear()
 }
 
 // A foot that was dragged somewhere it can't go springs back, and the reason stays on show.
@@ -198,22 +126,6 @@ pub fn take_down(picker: Picker) {
   next.take_down(picker)
   let_go()
   change_plan(next)
-}
-
-pub fn copy_link(ladder: Ladder) {
-  page = "{window.origin}{window.location.pathname}"
-  link = "{page}{@puzzle.address()}&ladder={nudge.write(@plan.orchard, ladder)}"
-  @notice = if await Copier.write(link) is :copied { :link_copied } else { :link_to_copy(link) }
-}
-
-// This only saves the link. follow_saved_ladders then stands its ladder, here as in other tabs.
-fn receive_ladder(letters: Str) {
-  var trial = copy @plan
-  arrival = nudge.receive(edit trial, letters)
-
-  // Even a ladder that's refused is saved, since another tab may be making room for it.
-  save_id = if arrival == :unreadable { none } else { some(progress.save_link(@puzzle, letters)) }
-  @notice = :arrived(arrival, save_id)
 }
 
 pub fn clear() {

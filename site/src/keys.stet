@@ -2,6 +2,7 @@
 import widgets/shortcuts { Command }
 import ./game
 import ./geometry { Point }
+import ./hinting
 import ./pointer
 
 pub type Action = choose(Point) | let_go | take_down | send_pickers | undo | redo | hint
@@ -37,6 +38,6 @@ pub fn press(event: KeyEvent) {
     :send_pickers => game.send_pickers()
     :undo => game.undo_change()
     :redo => game.redo_change()
-    :hint => game.ask_for_hint()
+    :hint => hinting.ask()
   }
 }

@@ -1,10 +1,15 @@
 // Beside the board: the pickers, the buttons and a key to the heights.
 import icons { Icon }
+import ./address
+import ./copier { Copier }
 import ./crew { PickerIcon }
 import ./fruit_picture { FruitIcon }
 import ./game
 import ./harvest
+import ./hinting
 import ./ladder { Kind, Ladder }
+import ./notice
+import ./nudge
 import ./plan { Picker }
 import ./pointer
 import ./scorecard { Scorecard }
@@ -42,7 +47,7 @@ view Tools() {
     <button class="ghost small" disabled={game.plan.standing_count() == 0} on.click={game.clear()}>
       <Icon name={icons.eraser}/>"Clear"
     </button>
-    <button class="ghost small" disabled={not game.can_hint} on.click={game.ask_for_hint()}>
+    <button class="ghost small" disabled={not hinting.can_ask} on.click={hinting.ask()}>
       <Icon name={icons.lightbulb}/>"Hint"
     </button>
   </div>
@@ -77,7 +82,9 @@ view CrewRow(picker: Picker, standing: Ladder?) {
 // preview, and a small phone may have scrolled past it.
 fn copy_link(ladder: Ladder) {
   pointer.leave()
-  await game.copy_link(ladder)
+  link = address.link_to(game.puzzle, nudge.write(game.plan.orchard, ladder))
+  is_copied = await Copier.write(link) is :copied
+  notice.show(if is_copied { :link_copied } else { :link_to_copy(link) })
   Window.scroll_into_view("advice")
 }
 

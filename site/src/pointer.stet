@@ -3,6 +3,7 @@ import ./drawing { Position, position_of }
 import ./game
 import ./geometry { Point }
 import ./hand { Outlook }
+import ./notice
 
 // A press this near to a spot is meant for it. No two spots are within twice this of each other.
 const snap_distance = 75.0
@@ -81,7 +82,7 @@ fn release(ended: Press) {
     return
   }
 
-  if @target is some(spot) { game.choose(spot) } else { game.refuse(:soft_ground) }
+  if @target is some(spot) { game.choose(spot) } else { notice.show(:refused(:soft_ground)) }
   if ended.lifted_foot { game.spring_back() }
 }
 
@@ -91,7 +92,7 @@ fn tap_ground() {
     game.plan.ladders.find_where(ladder => ladder is some(standing) and here.is_in(standing.feet))
   match owner {
     some(picker) => game.select(picker)
-    none if game.hand == :empty and game.phase == :planning => game.refuse(:soft_ground)
+    none if game.hand == :empty and game.phase == :planning => notice.show(:refused(:soft_ground))
     none => game.let_go()
   }
 }

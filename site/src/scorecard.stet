@@ -1,5 +1,6 @@
 // The count of the harvest, the stars that it earns, and the button that starts it.
 import icons { Icon }
+import ./address
 import ./game
 import ./harvest
 
@@ -49,7 +50,11 @@ view Buttons() {
     >
       "Move the ladders"
     </button>
-    <button class.primary={game.is_perfect} autofocus={game.is_perfect} on.click={game.open_next()}>
+    <button
+      class.primary={game.is_perfect}
+      autofocus={game.is_perfect}
+      on.click={address.open_after(game.puzzle)}
+    >
       "Next orchard"
     </button>
   } else {
