@@ -1,7 +1,9 @@
 // The line under the board, which says what to do next or what went wrong.
 import ./game
 import ./notice
+import ./picking
 import ./plan { Refusal }
+import ./player
 import ./pointer
 import ./wording
 
@@ -9,7 +11,7 @@ import ./wording
 fn shown_refusal() -> Refusal? {
   match pointer.outlook {
     :stands(_) => none
-    :refused(reason) if not game.hand.feet().is_empty() => reason
+    :refused(reason) if not player.hand.feet().is_empty() => reason
     else => if notice.shown is some(:refused(reason)) { reason } else { none }
   }
 }
@@ -38,7 +40,7 @@ fn guidance() -> Text {
     some(:hint(hint)) => wording.hint(hint, game.plan.orchard)
     some(:third_foot(spot)) => "The third foot goes on {game.plan.orchard.letter_of(spot)}."
     some(:arrived(arrival, _)) => wording.arrival(arrival)
-    else => word_on_copying() else wording.next_step(game.hand, game.plan)
+    else => word_on_copying() else wording.next_step(player.hand, game.plan)
   }
 }
 
@@ -46,11 +48,11 @@ pub view Advice() {
   <div id="advice" class="advice" class.refused={shown_refusal() is not none}>
     <p role="status">{sentence()}</p>
     if game.phase == :picking {
-      <button class="small" on.click={game.skip_to_end()}>"Skip"</button>
-    } else if game.hand is :selected(picker) {
-      <button class="small" on.click={game.take_down(picker)}>"Take it down"</button>
-    } else if game.hand != :empty {
-      <button class="small" on.click={game.let_go()}>"Cancel"</button>
+      <button class="small" on.click={picking.skip_to_end()}>"Skip"</button>
+    } else if player.hand is :selected(picker) {
+      <button class="small" on.click={player.take_down(picker)}>"Take it down"</button>
+    } else if player.hand != :empty {
+      <button class="small" on.click={player.cancel_everything()}>"Cancel"</button>
     }
   </div>
 }

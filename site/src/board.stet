@@ -4,10 +4,11 @@ import ./drawing { move_to, position_of, scatter, seed_of }
 import ./game
 import ./geometry { Point }
 import ./ladder_picture { LadderPicture }
+import ./player
 import ./pointer
 import ./scenery { Scenery }
 
-live held_feet = game.hand.feet()
+live held_feet = player.hand.feet()
 
 pub view Board() {
   live orchard = game.plan.orchard
@@ -41,8 +42,8 @@ view Ladders() {
     ladder = standing else continue
     <g
       class="ladder"
-      class.selected={game.hand == :selected(picker)}
-      class.lifted={game.hand.picker() == picker and not @held_feet.is_empty()}
+      class.selected={player.hand == :selected(picker)}
+      class.lifted={player.hand.picker() == picker and not @held_feet.is_empty()}
     >
       <LadderPicture ladder={ladder}/>
     </g>
@@ -66,11 +67,11 @@ view Stretch() {
 }
 
 view Spot(at: Point, letter: Str) {
-  live outlook = game.hand.foresee(at, game.plan)
+  live outlook = player.hand.foresee(at, game.plan)
   live owner = game.plan.picker_with_foot(at)
 
   fn press(key: KeyEvent) {
-    if not (key.repeat or key.ctrl or key.meta) { game.choose(at) }
+    if not (key.repeat or key.ctrl or key.meta) { player.choose(at) }
   }
 
   <g

@@ -7,6 +7,7 @@ import ./game
 import ./harvest
 import ./ladder { Fruit, Ladder }
 import ./ladder_picture { Frame }
+import ./player
 import ./pointer
 
 // The ladders as they would be if the foot in hand were put down where the pointer is.
@@ -15,7 +16,7 @@ live previewed_ladders = with_preview(game.plan.ladders)
 live basket_places = baskets.places(game.plan)
 
 fn with_preview(take ladders: List<Ladder?>) -> List<Ladder> {
-  if not game.hand.feet().is_empty() and game.hand.picker() is some(picker) {
+  if not player.hand.feet().is_empty() and player.hand.picker() is some(picker) {
     ladders[picker] = if pointer.outlook is :stands(ladder) { ladder } else { none }
   }
 
@@ -27,7 +28,7 @@ pub view Pickers() {
 
   for picker, standing in game.plan.ladders key picker {
     ladder = standing else continue
-    if game.hand.picker() == picker and not game.hand.feet().is_empty() { continue }
+    if player.hand.picker() == picker and not player.hand.feet().is_empty() { continue }
     frame = Frame(ladder.feet)
     at = if @is_up { frame.top_rung() } else { frame.bottom_rung() }
     if @is_up and @basket_places[picker] is some(place) {

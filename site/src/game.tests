@@ -70,7 +70,7 @@ fn Notebook.begin_move(edit self) {
   @phase = :planning
 }
 
-fn Notebook.set_ladder(edit self, picker: Picker, feet: Feet?) {
+fn Notebook.set_ladder(edit self, picker: plan.Picker, feet: Feet?) {
   @begin_move()
   @open.ladders[picker] = feet
 }

@@ -2,6 +2,7 @@
 import ./game
 import ./hints
 import ./notice
+import ./player
 
 pub live can_ask = game.phase != :picking
 
@@ -12,10 +13,10 @@ pub fn ask() {
     return
   }
 
-  game.let_go()
+  player.cancel_everything()
   hint = hints.next_step(game.plan, game.best_possible)
   notice.show(:hint(hint))
-  game.hold(match hint {
+  player.hold(match hint {
     :ready => :empty
     :take_down(picker) => :selected(picker)
     :stand(picker, feet) => :two_feet(picker, feet.a, feet.b)

@@ -3,6 +3,7 @@ import widgets/shortcuts { Command }
 import ./game
 import ./geometry { Point }
 import ./hinting
+import ./player
 import ./pointer
 
 pub type Action = choose(Point) | let_go | take_down | send_pickers | undo | redo | hint
@@ -32,12 +33,12 @@ pub fn press(event: KeyEvent) {
   // A mouse that's resting on a stone would otherwise hide what the key did behind its preview.
   pointer.leave()
   match pressed {
-    :choose(spot) => game.choose(spot)
-    :let_go => game.let_go()
-    :take_down => if game.hand.picker() is some(picker) { game.take_down(picker) }
-    :send_pickers => game.send_pickers()
-    :undo => game.undo_change()
-    :redo => game.redo_change()
+    :choose(spot) => player.choose(spot)
+    :let_go => player.cancel_everything()
+    :take_down => if player.hand.picker() is some(picker) { player.take_down(picker) }
+    :send_pickers => player.send_pickers()
+    :undo => player.undo()
+    :redo => player.redo()
     :hint => hinting.ask()
   }
 }

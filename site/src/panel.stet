@@ -8,9 +8,11 @@ import ./game
 import ./harvest
 import ./hinting
 import ./ladder { Kind, Ladder }
+import ./moves
 import ./notice
 import ./nudge
 import ./plan { Picker }
+import ./player
 import ./pointer
 import ./scorecard { Scorecard }
 import ./wording
@@ -30,21 +32,17 @@ pub view Panel() {
 
 view Tools() {
   <div class="tools">
-    <button
-      class="ghost small"
-      disabled={not game.history.can_undo()}
-      on.click={game.undo_change()}
-    >
+    <button class="ghost small" disabled={not moves.history.can_undo()} on.click={player.undo()}>
       <Icon name={icons.undo_2}/>"Undo"
     </button>
-    <button
-      class="ghost small"
-      disabled={not game.history.can_redo()}
-      on.click={game.redo_change()}
-    >
+    <button class="ghost small" disabled={not moves.history.can_redo()} on.click={player.redo()}>
       <Icon name={icons.redo_2}/>"Redo"
     </button>
-    <button class="ghost small" disabled={game.plan.standing_count() == 0} on.click={game.clear()}>
+    <button
+      class="ghost small"
+      disabled={game.plan.standing_count() == 0}
+      on.click={player.clear_ladders()}
+    >
       <Icon name={icons.eraser}/>"Clear"
     </button>
     <button class="ghost small" disabled={not hinting.can_ask} on.click={hinting.ask()}>
@@ -70,7 +68,7 @@ view CrewRow(picker: Picker, standing: Ladder?) {
       <button
         class="ghost icon small"
         aria-label="Take down {crew.name(picker)}'s ladder"
-        on.click={game.take_down(picker)}
+        on.click={player.take_down(picker)}
       >
         <Icon name={icons.x}/>
       </button>

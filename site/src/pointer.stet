@@ -4,6 +4,7 @@ import ./game
 import ./geometry { Point }
 import ./hand { Outlook }
 import ./notice
+import ./player
 
 // A press this near to a spot is meant for it. No two spots are within twice this of each other.
 const snap_distance = 75.0
@@ -25,7 +26,7 @@ pub live is_dragging = @press?.began_on_spot == true
 pub live target = if @position is some(here) { spot_near(here) } else { none }
 
 pub live outlook = if @target is some(spot) {
-  game.hand.foresee(spot, game.plan)
+  player.hand.foresee(spot, game.plan)
 } else {
   Outlook.unfinished
 }
@@ -52,13 +53,13 @@ pub fn move(event: PointerEvent) {
 pub fn down(event: PointerEvent) {
   if event.button != 0 or @press is not none or game.phase == :picking { return }
   move(event)
-  if game.hand.feet().is_empty() and @target is some(spot) {
-    game.choose(spot)
+  if player.hand.feet().is_empty() and @target is some(spot) {
+    player.choose(spot)
     @press = Press {
       pointer_id: event.id,
       began_on_spot: true,
       grabbed: spot,
-      lifted_foot: game.hand.feet().size == 2,
+      lifted_foot: player.hand.feet().size == 2,
     }
   } else {
     @press = Press { pointer_id: event.id, began_on_spot: @target is not none }
@@ -76,14 +77,16 @@ pub fn up(event: PointerEvent) {
 
 fn release(ended: Press) {
   if game.phase == :picking { return }
-  if game.hand.feet().is_empty() {
+  if player.hand.feet().is_empty() {
     // If the press had to do with a spot, that was refused, or the player has let go since.
     if ended.grabbed is none and @target is none { tap_ground() }
     return
   }
 
-  if @target is some(spot) { game.choose(spot) } else { notice.show(:refused(:soft_ground)) }
-  if ended.lifted_foot { game.spring_back() }
+  if @target is some(spot) { player.choose(spot) } else { notice.show(:refused(:soft_ground)) }
+
+  // A foot that was dragged somewhere it can't go springs back, and the reason stays on show.
+  if ended.lifted_foot { player.empty_hand() }
 }
 
 fn tap_ground() {
@@ -91,14 +94,14 @@ fn tap_ground() {
   owner =
     game.plan.ladders.find_where(ladder => ladder is some(standing) and here.is_in(standing.feet))
   match owner {
-    some(picker) => game.select(picker)
-    none if game.hand == :empty and game.phase == :planning => notice.show(:refused(:soft_ground))
-    none => game.let_go()
+    some(picker) => player.select(picker)
+    none if player.hand == :empty and game.phase == :planning => notice.show(:refused(:soft_ground))
+    none => player.cancel_everything()
   }
 }
 
 pub fn cancel() {
-  if @press?.grabbed is not none { game.let_go() }
+  if @press?.grabbed is not none { player.cancel_everything() }
   @press = none
   @position = none
 }

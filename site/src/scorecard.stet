@@ -3,6 +3,7 @@ import icons { Icon }
 import ./address
 import ./game
 import ./harvest
+import ./player
 
 live crop_size = game.plan.orchard.crop.size
 
@@ -46,7 +47,7 @@ view Buttons() {
     <button
       class.primary={not game.is_perfect}
       autofocus={not game.is_perfect}
-      on.click={game.let_go()}
+      on.click={player.cancel_everything()}
     >
       "Move the ladders"
     </button>
@@ -58,7 +59,7 @@ view Buttons() {
       "Next orchard"
     </button>
   } else {
-    <button class="primary" disabled={not game.can_harvest} on.click={game.send_pickers()}>
+    <button class="primary" disabled={not game.can_harvest} on.click={player.send_pickers()}>
       "Send up the pickers"
     </button>
   }

@@ -5,6 +5,9 @@ import storage
 const scale = [0, 2, 4, 7, 9]
 const lowest_hertz = 196.0
 
+// A note is given by its steps up the scale, and this many make an octave.
+pub const octave = scale.size
+
 live setting = storage.slot("sound", true)
 pub live is_on = @setting.value
 
@@ -26,7 +29,7 @@ fn play(step: Size, seconds: F64, delay: F64 = 0.0) {
   if not @is_on { return }
   if @audio is none and window.supports("AudioContext") { @audio = AudioContext() }
   context = @audio else return
-  semitones = step / scale.size * 12 + scale[step % scale.size]
+  semitones = step / octave * 12 + scale[step % octave]
   frequency = lowest_hertz * (F64(semitones) / 12.0).exp2()
   tone = OscillatorNode(context, frequency: frequency, type: :triangle)
   volume = GainNode(context)

@@ -6,8 +6,10 @@
 // 3. follow_saves sees the saved ladders change, and stands the new one, here and in other tabs.
 import ./address
 import ./game
+import ./moves
 import ./notice
 import ./nudge
+import ./player
 import ./progress
 
 // The player's own ladders, joined by those of the links that have been opened since.
@@ -18,8 +20,8 @@ task follow_address {
   restart on address.named_puzzle
 
   game.open(address.wanted_puzzle())
-  game.start_from(@saved.plan)
-  game.let_go()
+  moves.start_from(@saved.plan)
+  player.cancel_everything()
   if address.named_puzzle is none {
     address.reset_to(game.puzzle)
   } else if address.sent_letters() is some(letters) {
@@ -50,8 +52,8 @@ task follow_saves {
 
   if @saved.plan == game.plan { return }
   told = copy notice.shown
-  game.let_go()
-  game.adopt(@saved.plan)
+  player.cancel_everything()
+  moves.adopt(@saved.plan)
 
   // A save that crossed with this tab's link may have given its ladder to another picker, or left
   // it no room, so the player is told what really came of it.
