@@ -43,7 +43,7 @@ view Ladders() {
     <g
       class="ladder"
       class.selected={player.hand == :selected(picker)}
-      class.lifted={player.hand.picker() == picker and not @held_feet.is_empty()}
+      class.lifted={player.lifted_picker == picker}
     >
       <LadderPicture ladder={ladder}/>
     </g>

@@ -16,7 +16,7 @@ live previewed_ladders = with_preview(game.plan.ladders)
 live basket_places = baskets.places(game.plan)
 
 fn with_preview(take ladders: List<Ladder?>) -> List<Ladder> {
-  if not player.hand.feet().is_empty() and player.hand.picker() is some(picker) {
+  if player.lifted_picker is some(picker) {
     ladders[picker] = if pointer.outlook is :stands(ladder) { ladder } else { none }
   }
 
@@ -28,7 +28,7 @@ pub view Pickers() {
 
   for picker, standing in game.plan.ladders key picker {
     ladder = standing else continue
-    if player.hand.picker() == picker and not player.hand.feet().is_empty() { continue }
+    if player.lifted_picker == picker { continue }
     frame = Frame(ladder.feet)
     at = if @is_up { frame.top_rung() } else { frame.bottom_rung() }
     if @is_up and @basket_places[picker] is some(place) {

@@ -22,7 +22,6 @@ h2 { flex: none; margin: 0; font-size: 1.5rem; }
 .trail h3 { margin: 0; font-size: 1.15rem; }
 .trail strong span { white-space: nowrap; }
 .trail button { margin-top: 0.5rem; }
-.total { margin: 0; }
 
 .tile { display: flex; flex-direction: column; align-items: stretch; justify-content: start; gap: 0; color: inherit; text-decoration: none; }
 .thumbnail { aspect-ratio: 14 / 11; margin-bottom: 0.3rem; border-radius: 10px; transition: scale 150ms; }
@@ -32,9 +31,6 @@ circle { fill: var(--reach); }
 
 .unknown { display: grid; place-items: center; background: #3d6b3a; color: #bdd487; }
 .unknown :global(svg) { width: 40%; height: auto; }
-
-.stars { display: flex; color: var(--muted-foreground); }
-.won :global(svg) { fill: var(--pear); stroke: var(--gold); }
 
 /* The outline marks the open orchard, whose name couldn't be read on the look's highlight. */
 @media (forced-colors: active) {

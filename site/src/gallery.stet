@@ -6,11 +6,11 @@ import ./address
 import ./drawing { pace }
 import ./game
 import ./grade { Grade }
-import ./harvest { Stars }
 import ./progress
 import ./puzzle { Puzzle, season_puzzles }
 import ./scenery { Crowns, Grass }
 import ./season
+import ./star_views { StarRow, TrailTotal }
 import ./trail
 import ./trail_list { TrailList }
 
@@ -76,10 +76,6 @@ view Trail(grade: Grade, on.open, on.list) {
   </div>
 }
 
-pub view TrailTotal(grade: Grade) {
-  <p class="total muted">"{progress.trail_stars(grade)} of {trail.length * 3} stars"</p>
-}
-
 view Tile(puzzle: Puzzle, prefix: Str = "", on.open) {
   live level = puzzle.level()
 
@@ -104,12 +100,4 @@ view Tile(puzzle: Puzzle, prefix: Str = "", on.open) {
     <strong>{prefix}<span>{@level.name}</span></strong>
     <StarRow stars={progress.stars_in(puzzle)}/>
   </a>
-}
-
-pub view StarRow(stars: Stars) {
-  <span class="stars" role="img" aria-label={stars.with_noun("star", "stars")}>
-    for star in 1..=3 {
-      <span class.won={star <= stars}><Icon name={icons.star}/></span>
-    }
-  </span>
 }

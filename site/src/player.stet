@@ -10,6 +10,9 @@ import ./sound
 
 pub var hand = Hand.empty
 
+// The picker whose feet are in hand. If their ladder was standing, it's shown as lifted.
+pub live lifted_picker = if @hand.feet().is_empty() { none } else { @hand.picker() }
+
 pub fn hold(held: Hand) { @hand = held }
 
 pub fn empty_hand() { @hand = :empty }

@@ -1,11 +1,11 @@
 // A dialog that has a link to every orchard on a trail, with the stars that it has earned.
 import icons { Icon }
 import widgets/dialog
-import ./gallery { StarRow, TrailTotal }
 import ./game
 import ./grade { Grade }
 import ./progress
 import ./puzzle { Puzzle }
+import ./star_views { StarRow, TrailTotal }
 import ./trail { TrailNumber }
 
 pub view TrailList(grade: Grade, on.close, on.open) {
