@@ -166,13 +166,13 @@ class Tab:
     def expect(self, words, selector="body"):
         wait_until(lambda: self.text(selector), lambda shown: words in shown, f"wanted {words!r}")
 
-    def stones(self):
+    def standing_spots(self):
         """The letters under each picker's feet, or "" for one who's waiting."""
         return self.run("""[...document.querySelectorAll('.crew li')].map((_, i) =>
             [...document.querySelectorAll(`.spot.shirt-${i}`)].map(s => s.textContent).join(''))""")
 
-    def expect_stones(self, wanted):
-        wait_until(self.stones, lambda stones: stones == wanted, f"wanted {wanted}")
+    def expect_standing(self, wanted):
+        wait_until(self.standing_spots, lambda seen: seen == wanted, f"wanted {wanted}")
 
     def choose(self, letters):
         for letter in letters.replace(" ", "").lower():

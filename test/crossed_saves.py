@@ -100,7 +100,7 @@ def check_both_last(browser, paused_step, other_step, ladders):
 
     def check(step, tab):
         if step.orchard == "knotty-7":
-            tab.expect_stones(ladders)
+            tab.expect_standing(ladders)
         if step in [HARVEST, FAR_HARVEST, FAR_CLEAR]:
             tab.expect(step.shows)
 
@@ -129,4 +129,4 @@ with Browser() as browser:
         tabs, _ = cross(browser, *steps)
         tabs[KQS].expect("A friend sent KQS, but it would share a stone with Rowan's ladder.")
         for tab in tabs.values():
-            tab.expect_stones(["ELM", "BKQ", "", "", ""])
+            tab.expect_standing(["ELM", "BKQ", "", "", ""])

@@ -28,15 +28,15 @@ def every_kind_of_save(browser):
     kill_soon(browser)
 
     # Whatever is opened first has to wait for what was saved, be it a link or no orchard at all.
-    browser.open("?orchard=knotty-7&ladder=KQS").expect_stones(["ELM", "KQS", "", "", ""])
+    browser.open("?orchard=knotty-7&ladder=KQS").expect_standing(["ELM", "KQS", "", "", ""])
     kill_soon(browser)
     tab = browser.open("")
     tab.expect("Orchard 2 of 12")
     for address, _, ladders in SAVES[:-1]:
         tab.visit(f"?orchard={address.split('&')[0]}")
-        tab.expect_stones(ladders)
+        tab.expect_standing(ladders)
     tab.visit("?orchard=knotty-7")
-    tab.expect_stones(["ELM", "KQS", "", "", ""])
+    tab.expect_standing(["ELM", "KQS", "", "", ""])
 
 
 def harvest_after_long_play(browser):

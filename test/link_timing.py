@@ -44,7 +44,7 @@ def ladder_stands(browser, delay):
     # A link that comes first takes the feet out of my hand, as any other tab's move does.
     stood = mine.run("window.stood")
     for tab in [mine, linked]:
-        tab.expect_stones(["ELM", "AHI", "KQS", "", ""] if stood else ["ELM", "KQS", "", "", ""])
+        tab.expect_standing(["ELM", "AHI", "KQS", "", ""] if stood else ["ELM", "KQS", "", "", ""])
         tab.expect("18 of 33 in reach" if stood else "12 of 33 in reach")
 
 
@@ -53,9 +53,9 @@ def second_link_opens(browser, delay):
     mine.choose("ELM")
     while_link_opens(first, delay, lambda: second.start_visit(LINK + "DJP"))
     either_order = [["ELM", "KQS", "DJP", "", ""], ["ELM", "DJP", "KQS", "", ""]]
-    stones = wait_until(mine.stones, lambda stones: stones in either_order, "wanted both ladders")
+    both = wait_until(mine.standing_spots, lambda seen: seen in either_order, "wanted both ladders")
     for tab in [first, second]:
-        tab.expect_stones(stones)
+        tab.expect_standing(both)
         tab.expect("17 of 33 in reach")
 
 

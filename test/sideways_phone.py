@@ -69,14 +69,14 @@ class Phone(Tab):
         return self.width - 40, self.height - 30
 
     def near_middle(self):
-        """A point that isn't meant for a stone, as near to the screen's middle as there is."""
+        """A point that isn't meant for a spot, as near to the screen's middle as there is."""
         board = self.box(element(".board"))
-        stones = self.run("""[...document.querySelectorAll('.stone')]
-            .map(stone => stone.getBoundingClientRect())
+        spots = self.run("""[...document.querySelectorAll('.stone')]
+            .map(shape => shape.getBoundingClientRect())
             .map(box => [box.x + box.width / 2, box.y + box.height / 2])""")
         for across in sorted(range(-100, 100, 5), key=abs):
             point = self.width / 2 + across, self.height * 0.6
-            if all(math.dist(point, stone) > board["width"] / 14 for stone in stones):
+            if all(math.dist(point, center) > board["width"] / 14 for center in spots):
                 return point
 
     def check_nothing_scrolls_across(self):
@@ -104,7 +104,7 @@ def friends_ladder_is_played(browser, screen):
         phone.swipe_to(target, phone.beside_board)
     phone.check_board_and_advice()
     phone.slide(phone.middle(spot("C")), phone.middle(spot("L")))
-    phone.expect_stones(["EGI", "BDL", ""])
+    phone.expect_standing(["EGI", "BDL", ""])
 
 
 def every_phone_has_room(browser, steps, advice):
@@ -139,7 +139,7 @@ def swipes_reach_everything(browser, screen):
     phone.check_nothing_scrolls_across()
     phone.swipe_to(spot("D"), phone.near_middle)
     phone.slide(phone.middle(spot("D")), phone.middle(spot("A")))
-    phone.expect_stones(["ABC", "", ""])
+    phone.expect_standing(["ABC", "", ""])
 
     # A foot in hand mustn't stop the swipes either, or be dropped by them.
     phone.choose("K")

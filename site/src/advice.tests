@@ -77,9 +77,9 @@ test "a hint doesn't blame the one ladder that's well placed" {
   expect tab.is_visible("Take down Hazel's ladder")
 }
 
-// The stones that a player would choose on reading this: those that it names, except in a sentence
+// The spots that a player would choose on reading this: those that it names, except in a sentence
 // that says they're down.
-fn stones_asked_for(words: Str) -> Text {
+fn spots_asked_for(words: Str) -> Text {
   var asked = ""
   for sentence in words.split('.') {
     if sentence.contains(" are down") { continue }
@@ -97,9 +97,9 @@ test "doing just what each hint says never takes a foot back, and ends in a perf
   for _ in 0..pickers * 2 {
     tab.click("Hint")
     held = held_spots(tab)
-    asked = stones_asked_for(advice(tab))
-    expect held.size == 2 and not held.any(stone => asked.contains(stone))
-    if asked.is_empty() { expect held.all(stone => advice(tab).contains(" {stone}")) }
+    asked = spots_asked_for(advice(tab))
+    expect held.size == 2 and not held.any(spot => asked.contains(spot))
+    if asked.is_empty() { expect held.all(spot => advice(tab).contains(" {spot}")) }
     choose(tab, asked)
   }
 

@@ -38,7 +38,7 @@
   .spot > * { transform: scale(1.3); }
 }
 
-/* A stone that would fade is drawn hollow instead, so that its letter can still be read. */
+/* A spot that would fade is drawn hollow instead, so that its letter can still be read. */
 @media (forced-colors: active) {
   .spot.ruled-out:not(.taken), .harvesting .spot:not(.taken) {
     opacity: 1;

@@ -1,5 +1,5 @@
 import test_tabs { css, wait }
-import ./playing { choose, harvest_now, open_quietly, stones }
+import ./playing { choose, harvest_now, open_quietly, standing_spots }
 
 with test_tabs
 
@@ -36,10 +36,10 @@ test "fruit hangs on its point of the grid, and then lands in its own picker's b
 test "a ladder's feet have its picker's color, even after another ladder comes down" {
   tab = open_quietly("/?orchard=5")
   choose(tab, "BCD EGI HJL")
-  expect stones(tab) == ["BCD", "EGI", "HJL"]
+  expect standing_spots(tab) == ["BCD", "EGI", "HJL"]
   expect tab.texts(css(".crew li:has(.shirt-1) strong")) == ["Rowan"]
   tab.click("Take down Rowan's ladder")
-  expect stones(tab) == ["BCD", "", "HJL"]
+  expect standing_spots(tab) == ["BCD", "", "HJL"]
 }
 
 test "the plum that's too high for Olive isn't over her basket, and fruit to come keeps its ring" {

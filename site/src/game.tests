@@ -5,7 +5,7 @@ import test_tabs { BrowserTab, css, wait }
 import ./crew
 import ./model { Feet }
 import ./orchard { Orchard }
-import ./playing { crew_counts, open_quietly, stones, tally }
+import ./playing { crew_counts, open_quietly, standing_spots, tally }
 import ./samples { orchard_at }
 
 type Step =
@@ -164,7 +164,7 @@ fn Notebook.check(self, tab: BrowserTab) {
   (picked, crop_size) = (@open.baskets().sum(), @open.orchard.crop.size)
   expect tab.texts(css("h2")) == [@open.name]
   expect crew_counts(tab) == @open.baskets().map(size => "{size}")
-  expect stones(tab) == @open.ladders.map(
+  expect standing_spots(tab) == @open.ladders.map(
     standing => standing.map(feet => @open.letters(feet).sorted().join("")) else ""
   )
   expect tally(tab)[0] == match @phase {

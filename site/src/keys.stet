@@ -1,4 +1,4 @@
-// The whole game can be played from the keyboard, where a stone is chosen by typing its letter.
+// The whole game can be played from the keyboard, where a spot is chosen by typing its letter.
 import widgets/shortcuts { Command }
 import ./game
 import ./geometry { Point }
@@ -30,7 +30,7 @@ pub fn press(event: KeyEvent) {
   pressed = @listener.press(event, @commands + @letter_commands) else return
   if event.repeat { return }
 
-  // A mouse that's resting on a stone would otherwise hide what the key did behind its preview.
+  // A mouse that's resting on a spot would otherwise hide what the key did behind its preview.
   pointer.leave()
   match pressed {
     :choose(spot) => player.choose(spot)

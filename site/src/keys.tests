@@ -14,7 +14,7 @@ test "an orchard can be played with the keys alone" {
   expect tally(tab)[0] == "16 of 16 picked"
 }
 
-test "a key that's held down chooses its stone once" {
+test "a key that's held down chooses its spot once" {
   tab = open_quietly("/")
   key = each("a", "enter", "space")
   tab.focus("Spot A")
@@ -23,7 +23,7 @@ test "a key that's held down chooses its stone once" {
   expect held_spots(tab) == ["A"]
 }
 
-test "sending up the pickers doesn't also choose the stone that has the focus" {
+test "sending up the pickers doesn't also choose the spot that has the focus" {
   tab = open_quietly("/")
   for key in ["a", "d", "e", "e"] { tab.press(key) }
   tab.press_in("Spot B", "ctrl+enter")
@@ -63,13 +63,13 @@ test "Escape aside, a key calls off a harvest just when it takes a foot in hand"
   expect tab.count(css(".advice.refused")) == 0
 }
 
-test "a stone's letter can be typed as the capital that it shows" {
+test "a spot's letter can be typed as the capital that it shows" {
   tab = open_quietly("/")
   tab.press("shift+a")
   expect held_spots(tab) == ["A"]
 }
 
-test "every stone of the largest orchard answers to its own letter, in either case" {
+test "every spot of the largest orchard answers to its own letter, in either case" {
   tab = open_quietly("/?orchard=12")
   modifier = each("", "shift+")
   for letter in tab.texts(css(".spot")) {

@@ -1,4 +1,4 @@
-// People send each other links, and ladders are saved by their stones' letters. So each key has to
+// People send each other links, and ladders are saved by their spots' letters. So each key has to
 // go on giving the same orchard. If one of these tests fails, mend the code and not the answer.
 import codec
 import sha256

@@ -7,14 +7,20 @@ import ./plan { Plan }
 pub fn write(plan: Plan) -> List<Text> {
   claim spells(result, plan)
 
-  plan.ladders.map(standing => letters_of(plan.orchard, standing))
+  plan.ladders.map(standing => write_ladder(plan.orchard, standing))
 }
 
-fn letters_of(orchard: Orchard, standing: Ladder?) -> Text {
+// The corners keep their order, since that's part of the plan that has to be read back.
+fn write_ladder(orchard: Orchard, standing: Ladder?) -> Text {
   claim names(orchard, result, standing)
 
   feet = standing?.feet else return ""
-  "{orchard.letter_of(feet.a)}{orchard.letter_of(feet.b)}{orchard.letter_of(feet.c)}"
+  letters_of(orchard, feet.corners())
+}
+
+pub fn letters_of(orchard: Orchard, spots: [Point; 3]) -> Text {
+  [a, b, c] = spots
+  "{orchard.letter_of(a)}{orchard.letter_of(b)}{orchard.letter_of(c)}"
 }
 
 // Saved text may have been changed by hand, so a ladder that can't stand is left down.

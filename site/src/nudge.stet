@@ -1,6 +1,7 @@
-// A nudge is one ladder that's sent to a friend in a link, as the letters of its three stones.
+// A nudge is one ladder that's sent to a friend in a link, as the letters of its three spots.
 import ./geometry { Point }
 import ./ladder { Ladder }
+import ./notation
 import ./orchard { Orchard }
 import ./plan { Picker, Plan, Refusal }
 
@@ -8,23 +9,23 @@ import ./plan { Picker, Plan, Refusal }
 pub type Arrival = stood(Picker) | unreadable | already_up | refused(letters: Text, reason: Refusal)
 
 pub fn write(orchard: Orchard, ladder: Ladder) -> Text {
-  claim named_stones(orchard, result) is some([a, b, c]) and stands_on(ladder, a, b, c)
+  claim named_spots(orchard, result) is some([a, b, c]) and stands_on(ladder, a, b, c)
   claim 'A' <= result[0] < result[1] < result[2] <= 'Z'
 
-  spell(orchard, ladder.feet.corners())
+  alphabetical_letters(orchard, ladder.feet.corners())
 }
 
-fn spell(orchard: Orchard, stones: [Point; 3]) -> Text {
-  [a, b, c] = stones
-  letters = [orchard.letter_of(a)[0], orchard.letter_of(b)[0], orchard.letter_of(c)[0]].sorted()
+// People read these letters, so a ladder has just one spelling, whichever way it was stood.
+fn alphabetical_letters(orchard: Orchard, spots: [Point; 3]) -> Text {
+  letters = notation.letters_of(orchard, spots).bytes.sorted()
   "{Char(letters[0])}{Char(letters[1])}{Char(letters[2])}"
 }
 
-// Returns none unless the letters are those of three different stones.
+// Returns none unless the letters are those of three different spots.
 fn read(orchard: Orchard, letters: Str) -> [Point; 3]? {
-  claim (result is none) == (named_stones(orchard, letters) is none)
-  claim if result is some(stones) and named_stones(orchard, letters) is some(named) {
-    are_same_stones(stones, named)
+  claim (result is none) == (named_spots(orchard, letters) is none)
+  claim if result is some(spots) and named_spots(orchard, letters) is some(named) {
+    are_same_spots(spots, named)
   }
 
   [first, second, third] = letters.upper_ascii().bytes.sorted() else return none
@@ -45,7 +46,7 @@ pub fn receive(edit plan: Plan, letters: Str) -> Arrival {
     identical(plan, old plan)
   }
 
-  // A link that was copied can be read, and its ladder stands on the stones that it was sent from.
+  // A link that was copied can be read, and its ladder stands on the spots that it was sent from.
   claim every sent: Ladder {
     if write(plan.orchard, sent) returns written and letters == written {
       result != :unreadable
@@ -56,7 +57,7 @@ pub fn receive(edit plan: Plan, letters: Str) -> Arrival {
   }
 
   // The first case that applies gives the outcome.
-  claim match named_stones(plan.orchard, letters) {
+  claim match named_spots(plan.orchard, letters) {
     none => result == :unreadable
     some([a, b, c]) if (old plan).ladders.any(mine => stands_on(mine, a, b, c)) =>
       result == :already_up
@@ -74,9 +75,9 @@ pub fn receive(edit plan: Plan, letters: Str) -> Arrival {
     if feet.has_corner(a) and feet.has_corner(b) and feet.has_corner(c) { return :already_up }
   }
 
-  spelled = spell(plan.orchard, [a, b, c])
+  spelled = alphabetical_letters(plan.orchard, [a, b, c])
   picker = plan.idle_picker() else return :refused(spelled, :none_spare)
-  prove if named_stones(plan.orchard, letters) is some(named) {
+  prove if named_spots(plan.orchard, letters) is some(named) {
     plan.has_room(picker, a, b, c) == plan.has_room(picker, named[0], named[1], named[2])
   } by {
     room_in_any_order(plan, picker, a, b, c)
@@ -95,25 +96,25 @@ proof fn room_in_any_order(plan: Plan, picker: Picker, a: Point, b: Point, c: Po
   claim plan.has_room(picker, c, b, a) == has_room
 }
 
-// The three different stones that these letters name, in either case.
-spec fn named_stones(orchard: Orchard, letters: Str) -> [Point; 3]? {
+// The three different spots that these letters name, in either case.
+spec fn named_spots(orchard: Orchard, letters: Str) -> [Point; 3]? {
   if letters.size != 3 { return none }
-  a = try stone_named(orchard, letters[0])
-  b = try stone_named(orchard, letters[1])
-  c = try stone_named(orchard, letters[2])
+  a = try spot_named(orchard, letters[0])
+  b = try spot_named(orchard, letters[1])
+  c = try spot_named(orchard, letters[2])
   if a != b and b != c and c != a { [a, b, c] } else { none }
 }
 
-spec fn stone_named(orchard: Orchard, letter: u8) -> Point? {
+spec fn spot_named(orchard: Orchard, letter: u8) -> Point? {
   orchard.spots.get(Int(letter) - if letter >= 'a' { 'a' } else { 'A' })
 }
 
 spec fn stands_on(standing: Ladder?, a: Point, b: Point, c: Point) -> Bool {
-  standing is some(ladder) and are_same_stones(ladder.feet.corners(), [a, b, c])
+  standing is some(ladder) and are_same_spots(ladder.feet.corners(), [a, b, c])
 }
 
 // The six orders are written out, which is much quicker to prove than is_permutation.
-spec fn are_same_stones(these: [Point; 3], those: [Point; 3]) -> Bool {
+spec fn are_same_spots(these: [Point; 3], those: [Point; 3]) -> Bool {
   (a, b, c) = (these[0], these[1], these[2])
   other = (those[0], those[1], those[2])
   other == (a, b, c)

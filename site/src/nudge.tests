@@ -1,4 +1,3 @@
-import ./notation
 import ./samples { sample_plan, stand }
 
 test "a ladder is written in alphabetical order, however it was stood" {
@@ -31,8 +30,8 @@ test "a ladder that doesn't stand changes nothing, and gets the first reason tha
   expect receive(edit plan, letters) == arrival and plan == start
 }
 
-test "nothing but three different stones can be read" {
-  // The stones run from A to H. "Aé" has three bytes, and @ and ` come just before A and a.
+test "nothing but three different spots can be read" {
+  // The spots run from A to H. "Aé" has three bytes, and @ and ` come just before A and a.
   letters = each("", "AB", "ABFG", "AAB", "ABa", "ABI", "ABF7", "AB F", " AB", "Aé", "@BF", "`bf")
   var plan = sample_plan()
   expect receive(edit plan, letters) == :unreadable and plan == sample_plan()

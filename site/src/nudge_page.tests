@@ -1,7 +1,7 @@
 // Sending a ladder and opening its link, as the two players see them.
 import test_tabs { BrowserTab, css, wait }
 import ./copier { Copier }
-import ./playing { advice, blank_phone, choose, held_spots, open_quietly, stones, tally }
+import ./playing { advice, blank_phone, choose, held_spots, open_quietly, standing_spots, tally }
 import ./stored { store_old_saves }
 
 with test_tabs
@@ -11,7 +11,7 @@ const origin = "https://page.test"
 test "a link stands its ladder, which is saved and earns nothing until the harvest" {
   tab = open_quietly("/?orchard=5&ladder={each("EGI", "gIe")}")
   wait(10s)
-  expect stones(tab) == ["EGI", "", ""] and advice(tab) == "A friend sent Hazel's ladder."
+  expect standing_spots(tab) == ["EGI", "", ""] and advice(tab) == "A friend sent Hazel's ladder."
   expect tally(tab) == ["2 of 21 in reach"] and tab.address() == "/?orchard=5"
   expect tab.count(css(".target.won")) == 0 and not tab.has_text(css(".caption"), "Your best")
   expect playing.has_earned_nothing()
@@ -29,7 +29,7 @@ test "a link goes to the first picker who's waiting, as one move that another ta
   tab.click("Take down Rowan's ladder")
   other = open_quietly("/?orchard=knotty-7")
   tab.visit("/?orchard=knotty-7&ladder=KQS")
-  expect stones(tab) == ["ELM", "KQS", "DJP", "", ""]
+  expect standing_spots(tab) == ["ELM", "KQS", "DJP", "", ""]
   expect advice(tab) == "A friend sent Rowan's ladder."
   expect tally(tab) == ["17 of 33 in reach"] and tally(other) == ["17 of 33 in reach"]
 
@@ -48,7 +48,7 @@ test "of two links that are opened in turn, Undo takes down only the last one's 
   for letters in ["KQS", "DJP"] { tab.visit("/?orchard=knotty-7&ladder={letters}") }
   expect advice(tab) == "A friend sent Olive's ladder." and tally(tab) == ["17 of 33 in reach"]
   tab.click("Undo")
-  expect stones(tab) == ["ELM", "KQS", "", "", ""] and tab.is_disabled("Undo")
+  expect standing_spots(tab) == ["ELM", "KQS", "", "", ""] and tab.is_disabled("Undo")
   expect tally(tab) == ["12 of 33 in reach"]
   tab.reload()
   expect tally(tab) == ["12 of 33 in reach"]
@@ -77,7 +77,7 @@ test "a harvest is called off when another tab opens a link whose ladder stands"
   expect advice(linked) == "A friend sent Olive's ladder."
   wait(10s)
   for shown in [tab, linked] {
-    expect stones(shown) == ["BCD", "EGI", "HJL"] and tally(shown) == ["11 of 21 in reach"]
+    expect standing_spots(shown) == ["BCD", "EGI", "HJL"] and tally(shown) == ["11 of 21 in reach"]
     expect shown.texts(css(".caption")) == ["Orchard 5 of 12"]
   }
 }
@@ -88,7 +88,7 @@ test "when another tab makes room for a refused ladder, it stands only if it's o
   linked = open_quietly("/?orchard=5&ladder=FHJ")
   tab.click("Take down Rowan's ladder")
   for shown in [tab, linked] {
-    expect stones(shown) == ["BCD", "", ""] and tally(shown) == ["9 of 21 in reach"]
+    expect standing_spots(shown) == ["BCD", "", ""] and tally(shown) == ["9 of 21 in reach"]
     expect advice(shown) == "Choose three lettered stones to stand Rowan's ladder under the fruit."
   }
 
@@ -106,12 +106,12 @@ test "with every ladder up, the advice spells the one that was sent, unless it's
   ] {
     tab.visit("/?orchard=gentle-1&ladder={letters}")
     expect advice(tab) == sentence and tally(tab) == ["19 of 25 in reach"]
-    expect stones(tab) == ["BCK", "EJN", "ADG"]
+    expect standing_spots(tab) == ["BCK", "EJN", "ADG"]
     expect tab.is_disabled("Undo") and tab.address() == "/?orchard=gentle-1"
   }
 }
 
-test "letters that aren't three different stones can't be read" {
+test "letters that aren't three different spots can't be read" {
   tab = open_quietly("/?orchard=5")
   choose(tab, "BCD")
   for letters in ["EG", "EGIJ", "EEG", "EGZ", "EGI7", "EGe", "", "EG%C4%B1", "EG%FF", "EGI%20"] {
@@ -131,7 +131,7 @@ test "a ladder that would break a rule is left down, and mine stay where they ar
     ("AHL", "A friend sent AHL, but that's too wide to stand."),
   ] {
     tab.visit("/?orchard=5&ladder={letters}")
-    expect advice(tab) == sentence and stones(tab) == ["BCD", "EGI", ""]
+    expect advice(tab) == sentence and standing_spots(tab) == ["BCD", "EGI", ""]
     expect tab.is_disabled("Undo") and tab.address() == "/?orchard=5"
   }
 }
@@ -144,7 +144,7 @@ test "a wild orchard takes a ladder, and keeps its grade" {
 test "an address that names no orchard has its ladder ignored" {
   tab = open_quietly(each("/?orchard=gentle-201&ladder=BCD", "/?ladder=BCD"))
   expect tab.is_visible("Orchard 1 of 12") and tab.address() == "/?orchard=1"
-  expect stones(tab) == [""] and stones(open_quietly("/?orchard=1")) == [""]
+  expect standing_spots(tab) == [""] and standing_spots(open_quietly("/?orchard=1")) == [""]
   expect advice(tab) == "Choose three lettered stones to stand Hazel's ladder under the fruit."
 }
 
@@ -153,9 +153,9 @@ test "going Back doesn't send the ladder again, and no other orchard gets it" {
   tab.click("Undo")
   tab.click("Orchards")
   tab.click(css(".tile strong", text: "Plum High"))
-  expect stones(tab) == ["", "", ""]
+  expect standing_spots(tab) == ["", "", ""]
   tab.back()
-  expect tab.address() == "/?orchard=5" and stones(tab) == ["", "", ""]
+  expect tab.address() == "/?orchard=5" and standing_spots(tab) == ["", "", ""]
 }
 
 test "the ladder arrives even when nothing can be saved" {
@@ -163,7 +163,8 @@ test "the ladder arrives even when nothing can be saved" {
   choose(tab, "BCD")
   tab.set_storage_full(true)
   tab.visit("/?orchard=5&ladder=EGI")
-  expect stones(tab) == ["BCD", "EGI", ""] and advice(tab) == "A friend sent Rowan's ladder."
+  expect standing_spots(tab) == ["BCD", "EGI", ""]
+    and advice(tab) == "A friend sent Rowan's ladder."
 }
 
 test "each standing ladder has a button that copies its link" {
@@ -171,14 +172,14 @@ test "each standing ladder has a button that copies its link" {
   choose(tab, "BCD IEG")
   tab.click("Copy a link to Rowan's ladder")
   expect tab.copied() == "{origin}/?orchard=5&ladder=EGI" and advice(tab) == "Link copied."
-  expect stones(tab) == ["BCD", "EGI", ""] and tab.address() == "/?orchard=5"
+  expect standing_spots(tab) == ["BCD", "EGI", ""] and tab.address() == "/?orchard=5"
   expect not tab.is_visible("Copy a link to Olive's ladder")
   tab.click("Copy a link to Hazel's ladder")
   expect tab.copied() == "{origin}/?orchard=5&ladder=BCD"
 
   // Copying isn't a move.
   tab.click("Undo")
-  expect stones(tab) == ["BCD", "", ""]
+  expect standing_spots(tab) == ["BCD", "", ""]
   expect advice(tab) == "Choose three lettered stones to stand Rowan's ladder under the fruit."
 }
 
@@ -198,7 +199,7 @@ test "a harvest carries on when a link is copied, and ends with its verdict" {
   expect tab.is_visible("Your best: 11")
 }
 
-test "with a foot lifted, the link has the stones that the ladder still stands on" {
+test "with a foot lifted, the link has the spots that the ladder still stands on" {
   tab = open_quietly("/?orchard=5")
   choose(tab, "BCD IEG G")
   tab.click("Copy a link to Rowan's ladder")
@@ -206,14 +207,14 @@ test "with a foot lifted, the link has the stones that the ladder still stands o
   expect held_spots(tab) == ["E", "I"]
 }
 
-test "a friend gets the ladder on the same stones, in every kind of orchard" {
+test "a friend gets the ladder on the same spots, in every kind of orchard" {
   tab = open_quietly("/?orchard={each("12", "tricky-200", "2027-01-08", "wild-4294967295")}&a=b#c")
   for _ in 0..2 { playing.follow_hint(tab) }
   tab.click("Copy a link to Rowan's ladder")
   address = tab.copied()?.strip_prefix(origin) else panic("the link is to this site")
   friend = test_tabs.open_tab(address, browser: "friend")
   expect friend.texts(css(".caption")) == tab.texts(css(".caption"))
-  expect stones(friend)[0] == stones(tab)[1] and friend.count(css(".ladder")) == 1
+  expect standing_spots(friend)[0] == standing_spots(tab)[1] and friend.count(css(".ladder")) == 1
 }
 
 type RefusingCopier {}
@@ -230,11 +231,11 @@ test "the link is shown if the browser won't copy it" with Copier = RefusingCopi
   expect advice(tab) == "Copy this link: {origin}/?orchard=5&ladder=EGI"
 }
 
-test "a mouse that's resting on a stone doesn't hide the answer" {
+test "a mouse that's resting on a spot doesn't hide the answer" {
   tab = open_quietly("/?orchard=5")
   choose(tab, "BCD EI")
   tab.focus("Copy a link to Hazel's ladder")
-  tab.point_at(css(".board"), 1100.0, 400.0)  // That's stone H.
+  tab.point_at(css(".board"), 1100.0, 400.0)  // That's spot H.
   expect advice(tab).starts_with("Too wide.")
   tab.press("enter")
   expect advice(tab) == "Link copied."

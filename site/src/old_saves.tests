@@ -1,5 +1,5 @@
 import test_tabs { css, wait }
-import ./playing { choose, crew_counts, harvest_now, open_quietly, stones, tally }
+import ./playing { choose, crew_counts, harvest_now, open_quietly, standing_spots, tally }
 import ./stored { store_old_saves }
 
 with test_tabs
@@ -91,14 +91,14 @@ test "what the last version saved carries over, even if a link is the first thin
   knotty = `{"ladders":["ELM","","","",""],"best":0,"stars":0}`
   store_old_saves(tab, [("5", fifth), ("knotty-7", knotty)])
   tab.visit("/?orchard=knotty-7&ladder=KQS")
-  expect stones(tab) == ["ELM", "KQS", "", "", ""] and tally(tab) == ["12 of 33 in reach"]
+  expect standing_spots(tab) == ["ELM", "KQS", "", "", ""] and tally(tab) == ["12 of 33 in reach"]
   tab.click("Clear")
   tab.reload()
   expect tally(tab) == ["0 of 33 in reach"]
 
   // This puts back just what the last version had, but it's a move like any other.
   tab.visit("/?orchard=knotty-7&ladder=ELM")
-  expect stones(tab) == ["ELM", "", "", "", ""] and not tab.is_disabled("Undo")
+  expect standing_spots(tab) == ["ELM", "", "", "", ""] and not tab.is_disabled("Undo")
 
   tab.visit("/?orchard=5")
   expect tab.is_visible("Your best: 11") and tally(tab) == ["11 of 21 in reach"]

@@ -4,7 +4,7 @@ import ./ladder { Fruit }
 
 pub type LadderCount = Int where 1 <= it <= 5
 
-// Each firm spot is named by a letter.
+// Each firm spot is named by a letter. The page draws it as a stone, and the advice calls it one.
 pub type Spots = List<Point> where it.size <= 26
 
 pub type Orchard {

@@ -76,7 +76,7 @@ view CrewRow(picker: Picker, standing: Ladder?) {
   </li>
 }
 
-// The answer is in the line of advice. A mouse that's resting on a stone would hide it behind a
+// The answer is in the line of advice. A mouse that's resting on a spot would hide it behind a
 // preview, and a small phone may have scrolled past it.
 fn copy_link(ladder: Ladder) {
   pointer.leave()

@@ -31,7 +31,7 @@ pub fn choose(tab: BrowserTab, letters: Str) {
 pub fn drawn_feet(tab: BrowserTab) -> Text? { tab.attribute(css(".ladder .footprint"), "points") }
 
 // The letters under each picker's feet on the board, or "" for one who's waiting.
-pub fn stones(tab: BrowserTab) -> List<Text> {
+pub fn standing_spots(tab: BrowserTab) -> List<Text> {
   List.filled_by(tab.count(css(".crew li")), i => tab.texts(css(".spot.taken.shirt-{i}")).join(""))
 }
 

@@ -41,10 +41,10 @@ pub fn trail_keys() -> List<Text> {
   ["gentle", "tricky", "knotty"].flat_map(name => List.filled_by(200, i => "{name}-{i + 1}"))
 }
 
-// All that a player can see of an orchard: its ladders, and a map with each stone's letter.
+// All that a player can see of an orchard: its ladders, and a map with each spot's letter.
 pub fn chart(orchard: Orchard) -> Text {
   var marks = List.filled(10, List.filled(13, Text(".")))
-  for stone in orchard.spots { marks[stone.y][stone.x] = orchard.letter_of(stone) }
+  for spot in orchard.spots { marks[spot.y][spot.x] = orchard.letter_of(spot) }
   for molehill in orchard.molehills { marks[molehill.y][molehill.x] = "^" }
   for fruit in orchard.crop { marks[fruit.at.y][fruit.at.x] = "{fruit.kind.meters - 1}" }
   "{orchard.ladder_count} ladders\n" + marks.map(row => row.join(" ")).join("\n")

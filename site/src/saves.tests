@@ -22,7 +22,7 @@ fn joined_to(ladders: [Text], saves: Map<Text, Save>) -> Joined {
   join_links(saves, knotty_7, notation.restore(orchard_at("knotty-7"), ladders))
 }
 
-fn stones(plan: Plan) -> List<Text> {
+fn standing_spots(plan: Plan) -> List<Text> {
   plan.ladders.filter_map(ladder => nudge.write(plan.orchard, try ladder))
 }
 
@@ -53,7 +53,7 @@ test "links join my ladders oldest first, and one with no room is left down" (se
     seed,
   )
   joined = joined_to(["ELM"], saves)
-  expect stones(joined.plan) == ["ELM", "KQS", "DJP"]
+  expect standing_spots(joined.plan) == ["ELM", "KQS", "DJP"]
   expect ["a", "b", "c", "d", "e"].map(id => copy joined.arrivals.get(id)) == [
     some(:stood(2)), some(:refused("BKQ", :foot_taken(1))), some(:stood(1)), some(:already_up),
     none,
@@ -63,7 +63,7 @@ test "links join my ladders oldest first, and one with no room is left down" (se
 test "a new link never takes an older one's place, whatever the clock says" (then: i32, now: i32) {
   var saves = Map.of([saved(then, :opened_link("KQS"))], save => (Text("b"), save))
   saves["a"] = saved(next_order(saves, now), :opened_link("BKQ"))
-  expect stones(joined_to(["ELM"], saves).plan) == ["ELM", "KQS"]
+  expect standing_spots(joined_to(["ELM"], saves).plan) == ["ELM", "KQS"]
 }
 
 test "a move replaces its own orchard's moves and links, and no harvest" {
