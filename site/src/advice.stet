@@ -44,8 +44,8 @@ fn guidance() -> Text {
   }
 }
 
-pub view Advice() {
-  <div id="advice" class="advice" class.refused={shown_refusal() is not none}>
+pub view Advice(...div) {
+  <div id="advice" class="advice" class.refused={shown_refusal() is not none} ...>
     <p role="status">{sentence()}</p>
     if game.phase == :picking {
       <button class="small" on.click={picking.skip_to_end()}>"Skip"</button>

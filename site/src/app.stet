@@ -4,6 +4,7 @@ import site
 import ./advice { Advice }
 import ./board { Board }
 import ./copier { BrowserCopier, Copier }
+import ./drawing
 import ./gallery { Gallery }
 import ./game
 import ./help { Help }
@@ -27,13 +28,20 @@ var shows_help = false
 
 // Nothing can be played until the saves have been read, or a move would replace ladders unseen.
 view Page() {
-  <div class="page" on.keydown={if progress.is_loaded { keys.press(event) }}>
+  <div
+    class="page"
+    style.--board-aspect={drawing.aspect}
+    on.keydown={if progress.is_loaded { keys.press(event) }}
+  >
     <TopBar/>
     if progress.is_loaded {
       <main>
         <OrchardTitle/>
-        <div class="play-area"><Board key={game.puzzle.key()}/><Advice/></div>
-        <Panel/>
+        <div class="play-area">
+          <Board class="board-place" key={game.puzzle.key()}/>
+          <Advice class="advice-place"/>
+        </div>
+        <Panel class="panel-place"/>
       </main>
     }
     if @shows_help { <Help on.close={@shows_help = false}/> }

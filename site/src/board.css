@@ -1,13 +1,16 @@
 .board {
   display: block;
-  width: 100%;
   border-radius: 18px;
-  box-shadow: 0 10px 30px -12px #2b3d1490;
-  touch-action: none;
+  box-shadow: var(--board-shadow, 0 10px 30px -12px #2b3d1490);
   -webkit-tap-highlight-color: transparent;
   user-select: none;
   -webkit-user-select: none;
 }
+
+/* A swipe on the board scrolls nothing, unless app.css lets one on the grass do so, as it does in
+   a small window. One that begins on a spot always drags. CSS can't tell that a press near a spot
+   is meant for it, so board.stet's on.touchmove stops that kind from scrolling. */
+.board { touch-action: var(--swipe-on-grass, none); }
 
 .over-spot { cursor: pointer; }
 

@@ -10,7 +10,7 @@ import ./scenery { Scenery }
 
 live held_feet = player.hand.feet()
 
-pub view Board() {
+pub view Board(...svg) {
   live orchard = game.plan.orchard
 
   <svg
@@ -25,7 +25,8 @@ pub view Board() {
     on.pointerup={pointer.up(event)}
     on.pointercancel={pointer.cancel()}
     on.pointerleave={pointer.leave()}
-    on.touchmove={if pointer.is_dragging { event.prevent_default() }}
+    on.touchmove={if pointer.began_on_spot { event.prevent_default() }}
+    ...
   >
     <Scenery orchard={@orchard}/>
     <Ladders/>

@@ -5,6 +5,7 @@ import ./geometry { Point, Triangle, grid_height, grid_width }
 pub const pace = 100
 pub const width = (grid_width + 2) * pace
 pub const height = (grid_height + 2) * pace
+pub const aspect = F64(width) / F64(height)
 pub const view_box = "{-pace} {-pace} {width} {height}"
 
 pub data Position { x: F64, y: F64 }

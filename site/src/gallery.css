@@ -24,7 +24,7 @@ h2 { flex: none; margin: 0; font-size: 1.5rem; }
 .trail button { margin-top: 0.5rem; }
 
 .tile { display: flex; flex-direction: column; align-items: stretch; justify-content: start; gap: 0; color: inherit; text-decoration: none; }
-.thumbnail { aspect-ratio: 14 / 11; margin-bottom: 0.3rem; border-radius: 10px; transition: scale 150ms; }
+.thumbnail { aspect-ratio: var(--board-aspect); margin-bottom: 0.3rem; border-radius: 10px; transition: scale 150ms; }
 .tile:hover .thumbnail { scale: 1.04; }
 .tile[aria-current] .thumbnail { outline: 3px solid var(--primary); outline-offset: 2px; }
 circle { fill: var(--reach); }

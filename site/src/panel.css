@@ -1,6 +1,9 @@
-aside { grid-area: panel; display: flex; flex-direction: column; gap: 0.6rem; container-type: inline-size; }
+aside { display: flex; flex-direction: column; gap: var(--panel-gap, 0.6rem); container-type: inline-size; }
 ul { margin: 0; padding: 0; list-style: none; outline: none; }
 small { display: block; color: var(--muted-foreground); }
+
+/* A button that's scrolled into view stays clear of whatever covers the top of the panel. */
+aside :global(button) { scroll-margin-top: var(--panel-hidden-top, 0); }
 
 .tools { display: flex; flex-wrap: wrap; justify-content: space-between; }
 

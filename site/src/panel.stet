@@ -17,8 +17,8 @@ import ./pointer
 import ./scorecard { Scorecard }
 import ./wording
 
-pub view Panel() {
-  <aside>
+pub view Panel(...aside) {
+  <aside ...>
     <Scorecard/>
     <Tools/>
     <ul class="crew" aria-label="Pickers" tabindex="-1">

@@ -20,8 +20,8 @@ data Press {
 var press: Press? = none
 pub var position: Position? = none
 
-// In a small window a swipe on the board scrolls the page, unless it's this kind.
-pub live is_dragging = @press?.began_on_spot == true
+// Such a press is a drag, and mustn't scroll the page. board.css has the whole rule for swipes.
+pub live began_on_spot = @press?.began_on_spot == true
 
 pub live target = if @position is some(here) { spot_near(here) } else { none }
 

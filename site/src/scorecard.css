@@ -1,4 +1,4 @@
-.scorecard { padding: 0.6rem 0.9rem 0.9rem; border-radius: 14px; background: var(--panel); outline: none; }
+.scorecard { padding-block: var(--scorecard-padding, 0.6rem 0.9rem); padding-inline: 0.9rem; border-radius: 14px; background: var(--panel); outline: none; }
 
 .tally { display: flex; flex-wrap: wrap; align-items: baseline; justify-content: space-between; margin: 0; }
 .tally b { font: 700 1.9rem / 1.2 var(--font-heading); }
